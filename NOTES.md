@@ -1,0 +1,21 @@
+# Notes
+
+## Open questions about the spec
+- **What is a correction?** The spec gives a value one issue time, "when it was published". So a
+  correction is an issue of its own, dated when the correction came out. It follows that correcting
+  one six-hour total doesn't change that day's total, which still comes whole from the older issue.
+  To correct the day, publish all of its intervals again.
+- **What if one issue gives two different numbers for the same valid time?** Nothing says which was
+  known when, and one may be a correction with the wrong date. A query that needs the number is
+  unavailable, and doesn't fall back to an older issue. Other queries are unaffected.
+- **What if an issue's intervals cover a period in two ways that disagree,** as rounded numbers do?
+  The way with the fewest intervals is used, so a published total beats a sum of its parts.
+
+## Rules that must always hold
+1. Nothing issued after the moment that I ask about changes my answer, not even a correction.
+2. I get the newest issue that can answer my question, and I'm told which one it was.
+3. An accumulation is never given as an instant's value, and readings never go into a total.
+4. A total never mixes issues, places or quantities.
+5. A total counts every moment of my period exactly once, and no moment outside it. If no issue's
+   intervals can do that, it's unavailable. Nothing is prorated, interpolated or rounded.
+6. The order in which values are loaded, or loading one twice, never changes an answer.
