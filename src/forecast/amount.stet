@@ -1,0 +1,80 @@
+// Exact decimal numbers of any size.
+//
+// Floats would make 5.3 - 2.1 into 3.1999999999999997. A fixed count of places would have to refuse
+// or round what forecast files really hold, from 1.2345678e-05 metres of rain to 1e10 joules.
+import big
+
+// The number `coefficient * 10^exponent`. It's only made by `shortest`, so `==` compares values.
+pub type Amount { coefficient: big.Integer, exponent: Int }
+
+pub fn Amount.zero() -> Amount { Amount { coefficient: big.Integer.from_int(0), exponent: 0 } }
+
+pub fn Amount.from_int(n: Int) -> Amount { shortest(big.Integer.from_int(n), 0) }
+
+pub fn Amount.plus(self, other: Amount) -> Amount {
+  exponent = min(@exponent, other.exponent)
+  shortest(@in_units_of(exponent).add(other.in_units_of(exponent)), exponent)
+}
+
+pub fn Amount.negated(self) -> Amount { Amount { ..self, coefficient: @coefficient.neg() } }
+
+// Returns the nearest float, or none if this is too large for one.
+pub fn Amount.to_float(self) -> F64? {
+  exponent = min(@exponent, 0)
+  @in_units_of(exponent).divide_to_float(power_of_ten(-exponent))
+}
+
+// Reads a number such as 12, -0.5, .5 or 1.5e-05. The exponent has at most three digits, as a
+// float's does, so that a few bytes can't stand for a number that fills the memory.
+pub fn Amount.parse(text: Str) -> Amount? {
+  lowered = text.lower_ascii()
+  (mantissa, exponent_text) = lowered.cut('e')
+  exponent = try (exponent_text else "0").to_int()
+  if not -999 <= exponent <= 999 { return none }
+
+  is_negative = mantissa.starts_with("-")
+  (whole, after_point) = mantissa.trim_prefix(if is_negative { "-" } else { "+" }).cut('.')
+  fraction = after_point else ""
+  digits = "{whole}{fraction}"
+  if digits.is_empty() or not digits.bytes.all(byte => byte.is_digit()) { return none }
+
+  magnitude = try big.Nat.parse_decimal(digits, digits.size)
+  shortest(big.Integer.from_sign_and_magnitude(is_negative, magnitude), exponent - fraction.size)
+}
+
+pub Amount is Equal
+
+pub Amount is Shown {
+  // Writes every digit, with no exponent and no zeros at the end of a fraction.
+  fn text(self) -> Text {
+    if @exponent >= 0 { return @in_units_of(0).decimal() }
+
+    sign = if @coefficient.negative { "-" } else { "" }
+    places = -@exponent
+    digits = @coefficient.magnitude.decimal().pad_start(places + 1, '0')
+    "{sign}{digits.first_bytes(digits.size - places)}.{digits.last_bytes(places)}"
+  }
+}
+
+// Returns how many times 10^exponent goes into this.
+fn Amount.in_units_of(self, exponent: Int) -> big.Integer {
+  require exponent <= @exponent
+
+  if exponent == @exponent { return @coefficient }
+  @coefficient.mul(power_of_ten(@exponent - exponent))
+}
+
+fn power_of_ten(exponent: Size) -> big.Integer { big.Integer.from_int(10).pow(exponent) }
+
+// Moves the coefficient's trailing zeros into the exponent, so that a number has only one form.
+fn shortest(take coefficient: big.Integer, exponent: Int) -> Amount {
+  if coefficient.is_zero() { return Amount.zero() }
+
+  ten = big.Integer.from_int(10)
+  var amount = Amount { coefficient, exponent }
+  while amount.coefficient.div_rem_truncated(ten) is some(parts) and parts.remainder.is_zero() {
+    amount = Amount { coefficient: parts.quotient, exponent: amount.exponent + 1 }
+  }
+
+  amount
+}
