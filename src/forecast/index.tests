@@ -1,0 +1,74 @@
+import ./times { Period }
+
+// These tests count time in hours.
+fn hour(n: Int) -> Moment { Moment.epoch() + n * 1h }
+
+fn at(n: Int) -> ValidTime { :at(hour(n)) }
+
+fn over(start: Int, end: Int) -> ValidTime { :over(Period { start: hour(start), end: hour(end) }) }
+
+fn oslo() -> Series { Series { place: "Oslo", quantity: "rain" } }
+
+// Each row has an issue time, a valid time and an amount.
+fn index_of(rows: [(Int, ValidTime, Int)]) -> Index {
+  var index = Index.new()
+  for (issued, valid, n) in rows {
+    index.add(Value { series: oslo(), issued: hour(issued), valid, amount: Amount.from_int(n) })
+  }
+
+  index
+}
+
+fn Index.ask(self, valid: ValidTime, as_of: Int) -> Answer {
+  @answer(Query { series: oslo(), valid, as_of: hour(as_of) })
+}
+
+fn is_found(answer: Answer, n: Int, issued: Int) -> Bool {
+  answer is :found(found) and found.amount == Amount.from_int(n) and found.issued == hour(issued)
+}
+
+test "a query sees the newest issue that was out" {
+  index = index_of([(12, at(72), 5), (0, at(72), 3), (6, at(72), 4)])
+  expect index.ask(at(72), -1) == :unavailable(:nothing_issued)
+  expect is_found(index.ask(at(72), 5), 3, issued: 0)
+  expect is_found(index.ask(at(72), 11), 4, issued: 6)
+  expect is_found(index.ask(at(72), 1_000_000), 5, issued: 12)
+}
+
+test "a correction counts from the very moment that it's issued" {
+  index = index_of([(0, at(72), 30), (1, at(72), 3)])
+  just_before = Query { series: oslo(), valid: at(72), as_of: hour(1) - 1us }
+  expect is_found(index.answer(just_before), 30, issued: 0)
+  expect is_found(index.ask(at(72), 1), 3, issued: 1)
+}
+
+test "a newer issue that doesn't reach the valid time is passed over" {
+  index = index_of([(0, at(72), 3), (6, at(12), 9)])
+  expect is_found(index.ask(at(72), 7), 3, issued: 0)
+}
+
+test "nothing is interpolated between readings" {
+  expect index_of([(0, at(6), 1), (0, at(12), 3)]).ask(at(9), 0) == :unavailable(:not_covered)
+}
+
+test "readings and accumulations never stand in for each other" {
+  expect index_of([(0, over(6, 12), 1)]).ask(at(each(6, 9, 12)), 0) == :unavailable(:not_covered)
+  expect index_of([(0, at(6), 1), (0, at(12), 3)]).ask(over(6, 12), 0) == :unavailable(:not_covered)
+}
+
+test "other places and quantities aren't seen" {
+  series = each(Series { ..oslo(), place: "oslo" }, Series { ..oslo(), quantity: "snow" })
+  expect index_of([(0, at(6), 1)]).answer(Query { series, valid: at(6), as_of: hour(0) })
+    == :unavailable(:nothing_issued)
+}
+
+test "a repeated value is harmless, but two different ones are a conflict" {
+  index = index_of([(0, at(9), 1), (0, at(9), 1), (1, at(9), 2), (1, at(9), 3), (1, at(9), 2)])
+  expect is_found(index.ask(at(9), 0), 1, issued: 0)
+  expect index.ask(at(9), 1) == :unavailable(:conflict(hour(1)))
+}
+
+test "a later issue settles a conflict" {
+  index = index_of([(1, at(9), 2), (1, at(9), 3), (2, at(9), 4)])
+  expect is_found(index.ask(at(9), 2), 4, issued: 2)
+}
