@@ -1,7 +1,7 @@
 // Keeps forecast values, and answers queries from just those that were out at a given moment.
 import sorted { SortedMap }
 import ./amount { Amount }
-import ./issue { Issue }
+import ./issue { Issue, Term }
 import ./times { ValidTime }
 
 // One quantity at one place. Names are compared exactly.
@@ -15,7 +15,8 @@ pub data Query { series: Series, valid: ValidTime, as_of: Moment }
 
 pub type Answer = found(Forecast) | unavailable(Reason)
 
-pub data Forecast { issued: Moment, amount: Amount }
+// The terms show how a total was worked out. A reading has none.
+pub data Forecast { issued: Moment, amount: Amount, terms: List<Term> }
 
 // Like a forecast, a reason only depends on what had been issued by the query's moment.
 pub type Reason =
@@ -39,7 +40,7 @@ pub fn Index.answer(self, query: Query) -> Answer {
   var reason = Reason.nothing_issued
   for entry in issues.iter().at_most(query.as_of).descending() {
     match entry.value.find(query.valid) {
-      :found(amount) => return :found(Forecast { issued: entry.key, amount })
+      :found(amount, terms) => return :found(Forecast { issued: entry.key, amount, terms })
       :conflict => return :unavailable(:conflict(entry.key))
       :not_covered => reason = :not_covered
     }

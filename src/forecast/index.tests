@@ -72,3 +72,47 @@ test "a later issue settles a conflict" {
   index = index_of([(1, at(9), 2), (1, at(9), 3), (2, at(9), 4)])
   expect is_found(index.ask(at(9), 2), 4, issued: 2)
 }
+
+test "a total shows the intervals that it was built from" {
+  index = index_of([(0, over(0, 6), 2), (0, over(0, 12), 7)])
+  terms: List<Term> = [
+    Term {
+      sign: :minus,
+      period: Period { start: hour(0), end: hour(6) },
+      amount: Amount.from_int(2),
+    },
+    Term {
+      sign: :plus,
+      period: Period { start: hour(0), end: hour(12) },
+      amount: Amount.from_int(7),
+    },
+  ]
+  expect index.ask(over(6, 12), 0)
+    == :found(Forecast { issued: hour(0), amount: Amount.from_int(5), terms })
+}
+
+test "a total never mixes issues" {
+  index = index_of([(0, over(0, 6), 1), (1, over(6, 12), 2)])
+  expect index.ask(over(0, 12), 1) == :unavailable(:not_covered)
+}
+
+test "a total comes from the newest issue that covers all of it" {
+  index = index_of([(0, over(0, 6), 1), (0, over(6, 12), 2), (1, over(6, 12), 20)])
+  expect is_found(index.ask(over(6, 12), 1), 20, issued: 1)
+  expect is_found(index.ask(over(0, 12), 1), 3, issued: 0)
+}
+
+test "a newer sum beats an older published total" {
+  index = index_of([(0, over(0, 12), 9), (1, over(0, 6), 1), (1, over(6, 12), 2)])
+  expect is_found(index.ask(over(0, 12), 1), 3, issued: 1)
+}
+
+test "a conflict only spoils the totals that use it" {
+  index = index_of([(0, over(0, 6), 1), (0, over(6, 12), 2), (0, over(6, 12), 3)])
+  expect is_found(index.ask(over(0, 6), 0), 1, issued: 0)
+  expect index.ask(over(0, 12), 0) == :unavailable(:conflict(hour(0)))
+}
+
+test "a difference below zero is reported as it is" {
+  expect is_found(index_of([(0, over(0, 6), 5), (0, over(0, 12), 4)]).ask(over(6, 12), 0), -1, 0)
+}
