@@ -1,0 +1,185 @@
+// Compares the index with a slow model that's written from the spec. The model keeps a plain list
+// of rows, and finds totals by trying every way to add, subtract or leave out each interval.
+import random
+import ./amount { Amount }
+import ./index { Answer, Index, Query, Series, Value }
+import ./times { Period, ValidTime }
+
+// The world is small, so that rows often meet. Times are in hours.
+type Hour = Int where 0 <= it <= 4
+type IssueHour = Int where 0 <= it <= 2
+type Number = Int where -2 <= it <= 9
+
+// A span with equal ends is an instant.
+data Span { start: Hour, end: Hour } where start <= end
+data Row { source: Source, issued: IssueHour, span: Span, number: Number }
+
+table Source  | place: Str | quantity: Str {
+  oslo_rain   | "Oslo"     | "rain"
+  oslo_snow   | "Oslo"     | "snow"
+  bergen_rain | "Bergen"   | "rain"
+}
+
+// An answer in the model's terms. Each term has a factor and a span.
+type Outcome =
+  | found(issued: Int, number: Int, terms: Set<(Int, Span)>)
+  | conflict(issued: Int)
+  | not_covered
+  | nothing_issued
+
+// Returns every answer that's allowed. There are several if covers tie for the fewest intervals.
+fn allowed(rows: [Row], source: Source, span: Span, as_of: Int) -> List<Outcome> {
+  known = rows.filter(row => row.source == source and row.issued <= as_of)
+  if known.is_empty() { return [:nothing_issued] }
+
+  for issued in reverse 0..3 {
+    issue = known.filter(row => row.issued == issued)
+    if span.start == span.end {
+      numbers = numbers_for(issue, span)
+      if numbers.size == 1 { return [:found(issued, numbers[0], Set())] }
+      if numbers.size > 1 { return [:conflict(issued)] }
+    } else {
+      covers = covers_of(issue, span)
+      fewest = covers.map(cover => cover.size).min() else continue
+      return covers.filter(cover => cover.size == fewest).map(cover => total(issue, issued, cover))
+    }
+  }
+
+  [:not_covered]
+}
+
+fn numbers_for(issue: [Row], span: Span) -> List<Int> {
+  Set.of(issue.filter(row => row.span == span).map(row => Int(row.number))).keys()
+}
+
+fn total(issue: [Row], issued: Int, cover: [(Int, Span)]) -> Outcome {
+  if cover.any(term => numbers_for(issue, term.1).size > 1) { return :conflict(issued) }
+  :found(issued, cover.sum(term => term.0 * numbers_for(issue, term.1)[0]), Set.of(cover))
+}
+
+fn covers_of(issue: [Row], wanted: Span) -> List<List<(Int, Span)>> {
+  var choices: List<List<(Int, Span)>> = [[]]
+  for span in Set.of(issue.map(row => row.span).filter(span => span.start < span.end)) {
+    choices = choices.flat_map(terms => [terms, terms + [(1, span)], terms + [(-1, span)]])
+  }
+
+  choices.filter(terms => [0, 1, 2, 3].all(hour => {
+    terms.sum(term => term.0 * times_counted(term.1, hour)) == times_counted(wanted, hour)
+  }))
+}
+
+fn times_counted(span: Span, hour: Int) -> Int {
+  if span.start <= hour < span.end { 1 } else { 0 }
+}
+
+// The rest translates between the model and the library.
+
+fn moment(hour: Int) -> Moment { Moment.epoch() + hour * 1h }
+
+fn hour_of(time: Moment) -> Int { (time - Moment.epoch()) / 1h }
+
+fn Span.valid(self) -> ValidTime {
+  if @start == @end { return :at(moment(@start)) }
+  :over(Period { start: moment(@start), end: moment(@end) })
+}
+
+fn Source.series(self) -> Series { Series { place: @place, quantity: @quantity } }
+
+fn index_of(rows: [Row]) -> Index {
+  var index = Index.new()
+  for row in rows {
+    index.add(Value {
+      series: row.source.series(),
+      issued: moment(row.issued),
+      valid: row.span.valid(),
+      amount: Amount.from_int(row.number),
+    })
+  }
+
+  index
+}
+
+fn ask(index: Index, source: Source, span: Span, as_of: Int) -> Answer {
+  index.answer(Query { series: source.series(), valid: span.valid(), as_of: moment(as_of) })
+}
+
+fn outcome_of(answer: Answer) -> Outcome {
+  match answer {
+    :found(forecast) => {
+      terms = forecast.terms.map(term => {
+        (
+          term.sign.factor,
+          Span { start: hour_of(term.period.start), end: hour_of(term.period.end) },
+        )
+      })
+
+      number = "{forecast.amount}".to_int() else panic("a sum of whole numbers is whole")
+      :found(hour_of(forecast.issued), number, Set.of(terms))
+    }
+    :unavailable(:conflict(issued)) => :conflict(hour_of(issued))
+    :unavailable(:not_covered) => :not_covered
+    :unavailable(:nothing_issued) => :nothing_issued
+  }
+}
+
+fn spans_up_to(last: Hour) -> List<Span> {
+  var spans = List<Span>()
+  for start in 0..=last {
+    for end in start..=last { spans.push(Span { start, end }) }
+  }
+
+  spans
+}
+
+fn expect_as_modeled(rows: [Row], source: Source, as_of: Int) {
+  index = index_of(rows)
+  for span in spans_up_to(4) {
+    expect allowed(rows, source, span, as_of).has(outcome_of(ask(index, source, span, as_of)))
+  }
+}
+
+// Generated lists are mostly short, so this makes one in which issues have several rows each.
+fn busy_rows(seed: u32) -> List<Row> {
+  var rng = random.new(u64(seed)), rows = List<Row>()
+  spans = spans_up_to(4)
+  for _ in 0..rng.below(30) {
+    source: Source = if rng.below(4) == 0 { Source.all[rng.below(3)] } else { :oslo_rain }
+    span = spans[rng.below(spans.size)]
+    rows.push(Row { source, issued: rng.below(3), span, number: rng.below(12) - 2 })
+  }
+
+  rows
+}
+
+test "answers agree with the model" (rows: List<Row>, source: Source, as_of: IssueHour) {
+  expect_as_modeled(rows, source, as_of)
+}
+
+test "answers from busy issues agree with the model" (seed: u32, as_of: IssueHour) {
+  expect_as_modeled(busy_rows(seed), :oslo_rain, as_of)
+}
+
+test "every set of intervals within three hours agrees with the model" {
+  periods = spans_up_to(3).filter(span => span.start < span.end)
+  chosen = each(0..64)
+  var rows = List<Row>()
+  for at, span in periods {
+    if ((chosen >> at) & 1) == 1 {
+      rows.push(Row { source: :oslo_rain, issued: 0, span, number: at })
+    }
+  }
+
+  expect_as_modeled(rows, :oslo_rain, 0)
+}
+
+test "later issues, repeats and the order of loading change nothing" (seed: u32, as_of: IssueHour) {
+  rows = busy_rows(seed)
+  known = rows.filter(row => row.issued <= as_of)
+  var mixed = rows + rows, rng = random.new(u64(seed))
+  rng.shuffle(edit mixed)
+  plain = index_of(known)
+  disturbed = index_of(mixed)
+  for span in spans_up_to(4) {
+    expect ask(disturbed, :oslo_rain, span, as_of) == ask(plain, :oslo_rain, span, as_of)
+  }
+}
