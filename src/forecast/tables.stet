@@ -1,0 +1,77 @@
+// Forecast values as CSV. Columns are found by name, and any others are ignored.
+import csv
+import ./amount { Amount }
+import ./index { Series, Value }
+import ./times { ValidTime, parse_moment, parse_valid_time }
+
+pub data TableError { line: Int, message: Text }
+
+pub TableError is Shown {
+  fn text(self) -> Text { "line {@line}: {@message}" }
+}
+
+// Passes each row of a forecast file to `handle`, and stops at the first one that's invalid.
+pub fn for_each_value(text: Str, handle: fn(Value)) fails TableError {
+  var rows = open(text, ["place", "quantity", "issued", "valid", "value"])
+  while next_row(edit rows) {
+    handle(Value {
+      series: series_in(rows),
+      issued: moment_in(rows, "issued"),
+      valid: valid_time_in(rows),
+      amount: Amount.parse(cell(rows, "value"))
+        else fail bad_cell(rows, "value", "expected a number, such as -3.5 or 1.2e-05"),
+    })
+  }
+}
+
+fn open(text: Str, columns: [Str]) -> csv.Reader {
+  from text
+
+  rows = csv.named_reader(text, ',') catch e { fail bad_syntax(e) }
+  if columns.first_where(column => not rows.names.any(name => name == column)) is some(missing) {
+    fail TableError { line: rows.line, message: "the header has no column named {missing}" }
+  }
+
+  rows
+}
+
+// Skips rows of empty cells, which is how a spreadsheet saves a blank row.
+fn next_row(edit rows: csv.Reader) -> Bool {
+  loop {
+    has_row = rows.next() catch e { fail bad_syntax(e) }
+    if not has_row { return false }
+    if rows.row.any(text => not text.is_empty()) { return true }
+  }
+}
+
+fn cell(rows: csv.Reader, column: Str) -> Str {
+  from rows
+
+  rows.get(column) else panic("the header was checked for this column")
+}
+
+fn series_in(rows: csv.Reader) -> Series {
+  Series { place: name_in(rows, "place"), quantity: name_in(rows, "quantity") }
+}
+
+fn name_in(rows: csv.Reader, column: Str) -> Text {
+  name = cell(rows, column)
+  if name.is_blank() { fail bad_cell(rows, column, "can't be blank") }
+  name
+}
+
+fn moment_in(rows: csv.Reader, column: Str) -> Moment {
+  parse_moment(cell(rows, column)) catch e { fail bad_cell(rows, column, e.message) }
+}
+
+fn valid_time_in(rows: csv.Reader) -> ValidTime {
+  parse_valid_time(cell(rows, "valid")) catch e { fail bad_cell(rows, "valid", e.message) }
+}
+
+fn bad_cell(rows: csv.Reader, column: Str, problem: Str) -> TableError {
+  TableError { line: rows.line, message: "{column}: {problem}" }
+}
+
+fn bad_syntax(e: csv.ParseError) -> TableError {
+  TableError { line: e.line, message: "{e.kind.message()}" }
+}

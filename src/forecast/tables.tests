@@ -1,0 +1,56 @@
+const header = "place,quantity,issued,valid,value\n"
+const monday = "2027-01-04T06:00:00Z"
+const thursday = "2027-01-07T00:00:00Z/2027-01-08T00:00:00Z"
+
+fn values_in(text: Str) -> List<Value> {
+  var values = List<Value>()
+  for_each_value(text, value => values.push(value))
+  values
+}
+
+fn problem_in(text: Str) -> Text {
+  _ = values_in(text) catch e { return "{e}" }
+  "no problem"
+}
+
+test "columns are found by name, as a spreadsheet saves them" {
+  text = "\u{feff}value,note,valid,issued,quantity,place\r\n"
+    + "4,wet,{thursday},{monday},rain,\"Oslo, Blindern\"\r\n,,,,,\r\n\r\n"
+  expected = Value {
+    series: Series { place: "Oslo, Blindern", quantity: "rain" },
+    issued: parse_moment(monday),
+    valid: parse_valid_time(thursday),
+    amount: Amount.from_int(4),
+  }
+
+  expect values_in(text) == [expected]
+}
+
+test "a file needs its header, even if it has no rows" {
+  expect values_in(header).is_empty()
+  expect problem_in("") == "line 1: the header has no column named place"
+  expect problem_in("place,quantity,valid,value\n")
+    == "line 1: the header has no column named issued"
+}
+
+test "a bad cell is reported with its line and column" {
+  good = "{header}Oslo,rain,{monday},{thursday},4\n"
+  expect problem_in("{good},rain,{monday},{thursday},4") == "line 3: place: can't be blank"
+  expect problem_in("{good}Oslo,rain,2027-01-04,{thursday},4")
+    == "line 3: issued: expected a time with its zone, such as 2027-01-04T06:00:00Z"
+  expect problem_in("{good}Oslo,rain,{monday},{monday}/{monday},4")
+    == "line 3: valid: a period has to end after it starts"
+  expect problem_in("{good}Oslo,rain,{monday},{thursday},{each("", "NaN")}")
+    == "line 3: value: expected a number, such as -3.5 or 1.2e-05"
+}
+
+test "a row that's cut short or badly quoted is refused" {
+  expect problem_in(header + each("Oslo,rain\n", "\"Oslo,rain\n")).starts_with("line 2: ")
+}
+
+test "a damaged file is read or refused without a panic" (position: u16, new_byte: u8?) {
+  var input = copy "{header}\"Oslo\",rain,2027-01-04T07:00:00.5+01:00,{thursday},-1.5e-3\n".bytes
+  at = Int(position) % input.size
+  if new_byte is some(byte) { input[at] = byte } else { input.truncate(at) }
+  _ = problem_in(input.utf8_lossy())
+}
