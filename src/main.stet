@@ -8,7 +8,8 @@ import ./forecast/times { format_moment, parse_moment, parse_valid_time }
 
 // Looks up weather forecasts as they were known at a past moment.
 type Command =
-  | ask(forecasts: Files, Question)  // answer one query, and show how a total was built
+  | ask(forecasts: Files, Question)              // answer one query, and show how a total was built
+  | replay(queries: cli.File, forecasts: Files)  // answer a CSV file of queries, as CSV
 
 type Files = List<cli.File> where it.size > 0
 
@@ -35,6 +36,7 @@ fn main() -> u8 {
   command = cli.read<Command>("forecasts") catch e { return cli.report(e) }
   match command {
     :ask(files, question) => ask(files, question)
+    :replay(queries, files) => replay(queries, files)
   } catch e {
     io.report(2, "forecasts: {system.unquoted_line(e.message)}")
   }
@@ -82,11 +84,26 @@ fn explain(reason: Reason, query: Query) -> Text {
   }
 }
 
+// Returns the exit code. An unavailable answer is a row like any other.
+fn replay(query_file: cli.File, files: [cli.File]) -> u8 {
+  queries = tables.read_queries(read(query_file)) catch tables.TableError(e) {
+    fail bad_table(query_file, e)
+  }
+
+  index = load(files)
+  answers = tables.write_answers(queries, query => index.answer(query))
+  io.with_stdout(add => add(answers)) catch e {
+    return io.report(3, "forecasts: the output is incomplete: {e}")
+  }
+
+  0
+}
+
 fn load(files: [cli.File]) -> Index {
   var index = Index.new()
   for file in files {
     tables.for_each_value(read(file), value => index.add(value)) catch tables.TableError(e) {
-      fail BadInput { message: "{file.text()}: {e}" }
+      fail bad_table(file, e)
     }
   }
 
@@ -96,4 +113,8 @@ fn load(files: [cli.File]) -> Index {
 fn read(file: cli.File) -> Text {
   io.reader(file.path()).read_all().into_text() catch e { fail BadInput { message: e.unquoted() } }
     else fail BadInput { message: "{file.text()}: it isn't UTF-8 text" }
+}
+
+fn bad_table(file: cli.File, e: tables.TableError) -> BadInput {
+  BadInput { message: "{file.text()}: {e}" }
 }

@@ -2,6 +2,7 @@
 import server/scenarios { CommandResult, run_command, write_file }
 
 const example: [u8] = embed "../examples/forecasts.csv"
+const example_queries: [u8] = embed "../examples/queries.csv"
 const header = "place,quantity,issued,valid,value\n"
 const noon = "2027-01-07T12:00:00Z"
 const thursday = "2027-01-07T00:00:00Z/2027-01-08T00:00:00Z"
@@ -83,5 +84,40 @@ test "a bad option or file is refused with no answer" with scenarios {
       == refused("bad.csv: line 2: place: can't be blank")
     expect run_ask("rain_mm", noon, monday, "").exit_code == 2
     expect run_command("ask f.csv --place Oslo --quantity rain_mm --valid {noon}").exit_code == 2
+  })
+}
+
+test "replay answers each query at its own moment" with scenarios {
+  with_tool(() => {
+    write_file("q.csv", example_queries)
+    expected = """
+      place,quantity,valid,as_of,status,value,issued
+      Oslo,rain_mm,{thursday},{monday},found,3.2,2027-01-04T06:00:00Z
+      Oslo,rain_mm,{thursday},2027-01-05T09:00:00Z,found,0.3,2027-01-05T06:00:00Z
+      Oslo,rain_mm,{noon},2027-01-05T09:00:00Z,not_covered,,
+      Oslo,temperature_c,{noon},2027-01-03T09:00:00Z,nothing_issued,,
+      """
+    expect run_command("replay q.csv f.csv") == CommandResult { stdout: "{expected}\n" }
+  })
+}
+
+test "replay quotes names, and names the issue that has a conflict" with scenarios {
+  with_tool(() => {
+    series = `"Oslo, Blindern",wind`
+    write_file("g.csv", "{header}{series},{monday},{noon},1\n{series},{monday},{noon},2\n")
+    write_file("q.csv", "place,quantity,valid,as_of\n{series},{noon},{noon}\n")
+    expect run_command("replay q.csv g.csv").stdout.lines()[1..]
+      == ["{series},{noon},{noon},conflict,,{monday}"]
+  })
+}
+
+test "replay prints nothing if any query is invalid" with scenarios {
+  with_tool(() => {
+    write_file("q.csv", concat([example_queries, "Oslo,rain_mm,{noon},\n"]))
+    expect run_command("replay q.csv f.csv") == refused(
+      "q.csv: line 6: as_of: expected a time with its zone, such as 2027-01-04T06:00:00Z"
+    )
+    expect run_command("replay f.csv q.csv")
+      == refused("f.csv: line 1: the header has no column named as_of")
   })
 }

@@ -1,8 +1,9 @@
-// Forecast values as CSV. Columns are found by name, and any others are ignored.
+// Forecast values, queries and answers as CSV. Columns are found by name, and any others are
+// ignored.
 import csv
 import ./amount { Amount }
-import ./index { Series, Value }
-import ./times { ValidTime, parse_moment, parse_valid_time }
+import ./index { Answer, Query, Series, Value }
+import ./times { ValidTime, format_moment, parse_moment, parse_valid_time }
 
 pub data TableError { line: Int, message: Text }
 
@@ -21,6 +22,45 @@ pub fn for_each_value(text: Str, handle: fn(Value)) fails TableError {
       amount: Amount.parse(cell(rows, "value"))
         else fail bad_cell(rows, "value", "expected a number, such as -3.5 or 1.2e-05"),
     })
+  }
+}
+
+pub fn read_queries(text: Str) -> List<Query> fails TableError {
+  var rows = open(text, ["place", "quantity", "valid", "as_of"]), queries = List<Query>()
+  while next_row(edit rows) {
+    queries.push(Query {
+      series: series_in(rows),
+      valid: valid_time_in(rows),
+      as_of: moment_in(rows, "as_of"),
+    })
+  }
+
+  queries
+}
+
+// Returns a table with a row for each query, in order, and the answer that `answer` gives to it.
+pub fn write_answers(queries: [Query], answer: fn(Query) -> Answer) -> Text {
+  var out = csv.Writer.for_programs(',', line_ending: :lf)
+  out.write_row(["place", "quantity", "valid", "as_of", "status", "value", "issued"])
+  for query in queries {
+    out.write_cell(query.series.place)
+    out.write_cell(query.series.quantity)
+    out.write_cell("{query.valid}")
+    out.write_cell(format_moment(query.as_of))
+    for text in answer_cells(answer(query)) { out.write_cell(text) }
+    out.end_row()
+  }
+
+  out.take_text()
+}
+
+// Returns the status, the value and the issue time.
+fn answer_cells(answer: Answer) -> [Text; 3] {
+  match answer {
+    :found(forecast) => ["found", "{forecast.amount}", format_moment(forecast.issued)]
+    :unavailable(:nothing_issued) => ["nothing_issued", "", ""]
+    :unavailable(:not_covered) => ["not_covered", "", ""]
+    :unavailable(:conflict(issued)) => ["conflict", "", format_moment(issued)]
   }
 }
 
