@@ -7,6 +7,13 @@ pub data Period { start: Moment, end: Moment } where start < end
 // A reading describes an instant, and an accumulation describes a period.
 pub type ValidTime = at(Moment) | over(Period)
 
+pub fn ValidTime.start(self) -> Moment {
+  match self {
+    :at(moment) => moment
+    :over(period) => period.start
+  }
+}
+
 pub table TimeError | message: Str {
   not_a_time        | "expected a time with its zone, such as 2027-01-04T06:00:00Z"
   too_fine          | "a time can't be finer than a microsecond, or be a leap second"
