@@ -13,6 +13,11 @@ pub table Sign | factor: Int | symbol: Str {
 // An interval that's added or subtracted.
 pub data Step { sign: Sign, period: Period }
 
+// How often a moment is counted by adding or subtracting a period.
+pub spec fn times_counted(sign: Sign, period: Period, moment: Moment) -> Int {
+  if not period.start <= moment < period.end { 0 } else if sign == :plus { 1 } else { -1 }
+}
+
 // For each moment at which an interval starts or ends, this has the other end of each such
 // interval.
 pub type Intervals { other_ends: Map<Moment, List<Moment>> }
@@ -26,9 +31,21 @@ pub fn Intervals.add(edit self, period: Period) {
 
 // Returns the fewest steps that cover `period`, in order from its start, or none if no steps do.
 pub fn Intervals.cover(self, period: Period) -> List<Step>? {
+  claim if result is some(steps) {
+    every moment: Moment {
+      steps.sum(step => times_counted(step.sign, step.period, moment))
+        == times_counted(:plus, period, moment)
+    }
+  }
+
   next_stops = try @search(period)
   var steps = List<Step>(), stop = period.start
   while stop != period.end {
+    invariant every moment: Moment {
+      steps.sum(step => times_counted(step.sign, step.period, moment))
+        == (if period.start <= moment { 1 } else { 0 }) - (if stop <= moment { 1 } else { 0 })
+    }
+
     next = next_stops.get(stop) else panic("the search came to each stop from one nearer the end")
     steps.push(step_between(stop, next))
     stop = next

@@ -1,6 +1,6 @@
 // What one issue says about one quantity at one place. Nothing here can see another issue.
 import ./amount { Amount }
-import ./intervals { Intervals, Sign }
+import ./intervals { Intervals, Sign, times_counted }
 import ./times { Period, ValidTime }
 
 // What an issue says for a valid time. It's disputed if the issue gave two different numbers.
@@ -19,6 +19,16 @@ pub fn Issue.new() -> Issue { Issue { statements: Map(), intervals: Intervals.ne
 pub fn Issue.statement(self, valid: ValidTime) -> read Statement? { @statements.get(valid) }
 
 pub fn Issue.add(edit self, valid: ValidTime, amount: Amount) {
+  claim match (old self).statement(valid) {
+    none => @statement(valid) == :agreed(amount)
+    some(:agreed(earlier)) if earlier == amount => @statement(valid) == :agreed(amount)
+    else => @statement(valid) == :disputed
+  }
+
+  claim every other: ValidTime {
+    other == valid or @statement(other) == (old self).statement(other)
+  }
+
   if edit @statements.get(valid) is some(statement) {
     if statement != :agreed(amount) { statement = :disputed }
     return
@@ -28,7 +38,30 @@ pub fn Issue.add(edit self, valid: ValidTime, amount: Amount) {
   if valid is :over(period) { @intervals.add(period) }
 }
 
+// Whether the issue gives this number as a reading, or gives these terms and they cover the period.
+pub spec fn Issue.supports(self, valid: ValidTime, amount: Amount, terms: [Term]) -> Bool {
+  match valid {
+    :at(_) => @statement(valid) == :agreed(amount) and terms.size == 0
+    :over(period) => covers_exactly(terms, period)
+      and every term in terms { @statement(:over(term.period)) == :agreed(term.amount) }
+  }
+}
+
+// Whether the terms count each moment of the period once, and no other moment.
+pub spec fn covers_exactly(terms: [Term], period: Period) -> Bool {
+  every moment: Moment {
+    terms.sum(term => times_counted(term.sign, term.period, moment))
+      == if period.start <= moment < period.end { 1 } else { 0 }
+  }
+}
+
 pub fn Issue.find(self, valid: ValidTime) -> Finding {
+  claim if result is :found(amount, terms) { @supports(valid, amount, terms) }
+  claim if valid is :at(_) {
+    (result is :not_covered) == (@statement(valid) is none)
+      and (result is :conflict) == (@statement(valid) == :disputed)
+  }
+
   match valid {
     :at(moment) => @reading(moment)
     :over(period) => @total(period)
@@ -44,9 +77,17 @@ fn Issue.reading(self, moment: Moment) -> Finding {
 }
 
 fn Issue.total(self, period: Period) -> Finding {
+  claim if result is :found(amount, terms) { @supports(:over(period), amount, terms) }
+
   steps = @intervals.cover(period) else return :not_covered
   var terms = List<Term>()
-  for step in steps {
+  for at, step in steps {
+    invariant every term in terms { @statement(:over(term.period)) == :agreed(term.amount) }
+    invariant every moment: Moment {
+      terms.sum(term => times_counted(term.sign, term.period, moment))
+        == steps[..at].sum(done => times_counted(done.sign, done.period, moment))
+    }
+
     statement = @statement(:over(step.period)) else panic("each interval has a statement")
     :agreed(amount) = statement else return :conflict
     terms.push(Term { sign: step.sign, period: step.period, amount })
