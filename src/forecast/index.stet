@@ -1,7 +1,7 @@
 // Keeps forecast values, and answers queries from just those that were out at a given moment.
 import sorted { SortedMap }
 import ./amount { Amount }
-import ./issue { Issue, Term }
+import ./issue { Finding, Issue, Term }
 import ./times { ValidTime }
 
 // One quantity at one place. Names are compared exactly.
@@ -24,59 +24,137 @@ pub type Reason =
   | not_covered               // There were issues, but none of them covers the valid time.
   | conflict(issued: Moment)  // The newest that does gives two numbers where one is needed.
 
+// Returns the time of the issue that decided this answer, if one did.
+pub fn Answer.issued(self) -> Moment? {
+  match self {
+    :found(forecast) => forecast.issued
+    :unavailable(:conflict(issued)) => issued
+    :unavailable(:nothing_issued | :not_covered) => none
+  }
+}
+
 pub type Index { histories: Map<Series, History> }
 
 // Every issue of one series.
 type History {
   issues: Map<Moment, Issue>,
-  first_issued: Moment,
+  first_issued: Moment?,
 
   // For each moment, the issues that have a reading at it, or an interval that starts or ends at
   // it. No other issue can answer a query whose valid time starts then.
   mentions: Map<Moment, SortedMap<Moment, ()>>,
 }
+  claim if @first_issued is some(first) { @issues.has(first) }
+  claim every issued, _ in @issues { @first_issued is some(first) and first <= issued }
+  claim every _, listed in @mentions { listed.is_valid() }
+  claim every issued, issue in @issues {
+    every moment: Moment {
+      if issue.mentions(moment) { @mentions.get(moment) is some(listed) and listed.has(issued) }
+    }
+  }
 
 pub fn Index.new() -> Index { Index { histories: Map() } }
 
+// What the index holds for one series and issue time. The claims below are all in these terms.
+pub fn Index.issue(self, series: Series, issued: Moment) -> read Issue? {
+  from self
+
+  (try @histories.get(series)).issues.get(issued)
+}
+
 // Adds a value. Values may come in any order, and more than once.
 pub fn Index.add(edit self, value: Value) {
-  @histories.get_or_insert(value.series, History.new(value.issued)).add(value)
+  claim every series: Series {
+    every issued: Moment {
+      (series == value.series and issued == value.issued)
+        or identical(@issue(series, issued), (old self).issue(series, issued))
+    }
+  }
+
+  @histories.get_or_insert(value.series, History.new()).add(value)
 }
 
 // Answers from the newest issue that was out at `query.as_of` and covers `query.valid`.
 pub fn Index.answer(self, query: Query) -> Answer {
-  history = @histories.get(query.series) else return :unavailable(:nothing_issued)
-  history.answer(query.valid, query.as_of)
-}
+  // The answer is what one issue says, and that issue was out.
+  claim if result.issued() is some(issued) {
+    issued <= query.as_of
+      and @issue(query.series, issued) is some(issue)
+      and issue.covers(query.valid)
+      and result == answer_of(issued, issue.find(query.valid))
+  }
 
-fn History.new(first_issued: Moment) -> History {
-  History { issues: Map(), first_issued, mentions: Map() }
-}
+  claim if result is :found(forecast) {
+    @issue(query.series, forecast.issued) is some(issue)
+      and issue.supports(query.valid, forecast.amount, forecast.terms)
+  }
 
-fn History.add(edit self, value: Value) {
-  @issues.get_or_insert(value.issued, Issue.new()).add(value.valid, value.amount)
-  @first_issued = min(@first_issued, value.issued)
-  @mention(value.valid.start(), value.issued)
-  if value.valid is :over(period) { @mention(period.end, value.issued) }
-}
-
-fn History.mention(edit self, moment: Moment, issued: Moment) {
-  _ = @mentions.get_or_insert(moment, SortedMap.new()).put(issued, ())
-}
-
-fn History.answer(self, valid: ValidTime, as_of: Moment) -> Answer {
-  if as_of < @first_issued { return :unavailable(:nothing_issued) }
-
-  candidates = @mentions.get(valid.start()) else return :unavailable(:not_covered)
-  for entry in candidates.iter().at_most(as_of).descending() {
-    issued = entry.key
-    issue = @issues.get(issued) else panic("only issues that were added are mentioned")
-    match issue.find(valid) {
-      :found(amount, terms) => return :found(Forecast { issued, amount, terms })
-      :conflict => return :unavailable(:conflict(issued))
-      :not_covered => {}
+  // No newer issue that was out could have answered.
+  claim every issued: Moment {
+    if issued <= query.as_of
+        and @issue(query.series, issued) is some(issue)
+        and issue.covers(query.valid) {
+      result.issued() is some(chosen) and issued <= chosen
     }
   }
 
+  claim (result is :unavailable(:nothing_issued))
+    == every issued: Moment { query.as_of < issued or @issue(query.series, issued) is none }
+
+  Query { series, valid, as_of } = query
+  history = @histories.get(series) else return :unavailable(:nothing_issued)
+  first = history.first_issued else return :unavailable(:nothing_issued)
+  if as_of < first { return :unavailable(:nothing_issued) }
+
+  prove @issue(series, first) is not none
+  prove every time, other in history.issues {
+    if other.covers(valid) {
+      history.mentions.get(valid.start()) is some(listed) and listed.has(time)
+    }
+  } by {
+    other.mentions_what_it_covers(valid)
+  }
+
+  candidates = history.mentions.get(valid.start()) else return :unavailable(:not_covered)
+  for entry in candidates.iter().at_most(as_of).descending() {
+    invariant every left in _rest.entries() { left.key <= as_of }
+    invariant every time, other in history.issues {
+      if time <= as_of and other.covers(valid) { _rest.entries().any(left => left.key == time) }
+    }
+
+    issue = history.issues.get(entry.key) else panic("only issues that were added are mentioned")
+    finding = issue.find(valid)
+    if finding is not :not_covered { return answer_of(entry.key, finding) }
+  }
+
   :unavailable(:not_covered)
+}
+
+fn answer_of(issued: Moment, take finding: Finding) -> Answer {
+  match take finding {
+    :found(amount, terms) => :found(Forecast { issued, amount, terms })
+    :conflict => :unavailable(:conflict(issued))
+    :not_covered => :unavailable(:not_covered)
+  }
+}
+
+fn History.new() -> History {
+  History { issues: Map(), first_issued: none, mentions: Map() }
+}
+
+fn History.add(edit self, value: Value) {
+  claim every issued: Moment {
+    issued == value.issued or identical(@issues.get(issued), (old @issues).get(issued))
+  }
+
+  @issues.get_or_insert(value.issued, Issue.new()).add(value.valid, value.amount)
+  @first_issued = min(@first_issued else value.issued, value.issued)
+  note_mentions(edit @mentions, value)
+}
+
+fn note_mentions(edit mentions: Map<Moment, SortedMap<Moment, ()>>, value: Value) {
+  _ = mentions.get_or_insert(value.valid.start(), SortedMap.new()).put(value.issued, ())
+  if value.valid is :over(period) {
+    _ = mentions.get_or_insert(period.end, SortedMap.new()).put(value.issued, ())
+  }
 }

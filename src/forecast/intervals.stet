@@ -3,6 +3,8 @@
 // Think of each interval as a road between its two ends. Going along it forward in time adds it,
 // and going backward subtracts it. Intervals cover a period exactly when they make a route from its
 // start to its end, so one search handles back-to-back intervals, running totals and any mix.
+part proofs/intervals
+
 import ./times { Period }
 
 pub table Sign | factor: Int | symbol: Str {
@@ -13,36 +15,70 @@ pub table Sign | factor: Int | symbol: Str {
 // An interval that's added or subtracted.
 pub data Step { sign: Sign, period: Period }
 
-// How often a moment is counted by adding or subtracting a period.
-pub spec fn times_counted(sign: Sign, period: Period, moment: Moment) -> Int {
+// Whether the steps count each moment of the period once, and no other moment.
+pub spec fn covers_exactly(steps: [Step], period: Period) -> Bool {
+  every moment: Moment {
+    count_at(steps, moment) == if period.start <= moment < period.end { 1 } else { 0 }
+  }
+}
+
+spec fn count_at(steps: [Step], moment: Moment) -> Int {
+  steps.sum(step => times_counted(step.sign, step.period, moment))
+}
+
+spec fn times_counted(sign: Sign, period: Period, moment: Moment) -> Int {
   if not period.start <= moment < period.end { 0 } else if sign == :plus { 1 } else { -1 }
 }
 
 // For each moment at which an interval starts or ends, this has the other end of each such
 // interval.
 pub type Intervals { other_ends: Map<Moment, List<Moment>> }
+  claim every a: Moment {
+    every b: Moment { @joins(a, b) == @joins(b, a) }
+  }
+
+spec fn Intervals.joins(self, a: Moment, b: Moment) -> Bool {
+  @other_ends.get(a) is some(others) and others.has(b)
+}
+
+pub spec fn Intervals.has(self, period: Period) -> Bool { @joins(period.start, period.end) }
+
+// Whether there's any way at all to add and subtract these intervals to get the period.
+pub spec fn Intervals.can_cover(self, period: Period) -> Bool {
+  any steps: List<Step> {
+    (every step in steps { @has(step.period) }) and covers_exactly(steps, period)
+  }
+}
+
+// Whether any interval starts or ends at this moment.
+pub fn Intervals.has_end_at(self, moment: Moment) -> Bool { @other_ends.has(moment) }
+
+pub proof fn Intervals.cover_starts_at_an_end(self, period: Period) {
+  claim if @can_cover(period) { @has_end_at(period.start) }
+
+  if not @has_end_at(period.start) { @split_prevents_cover([period.start], period) }
+}
 
 pub fn Intervals.new() -> Intervals { Intervals { other_ends: Map() } }
 
 pub fn Intervals.add(edit self, period: Period) {
+  claim every other: Period { @has(other) == (other == period or (old self).has(other)) }
+
   @other_ends.get_or_insert(period.start, []).push(period.end)
   @other_ends.get_or_insert(period.end, []).push(period.start)
 }
 
 // Returns the fewest steps that cover `period`, in order from its start, or none if no steps do.
 pub fn Intervals.cover(self, period: Period) -> List<Step>? {
-  claim if result is some(steps) {
-    every moment: Moment {
-      steps.sum(step => times_counted(step.sign, step.period, moment))
-        == times_counted(:plus, period, moment)
-    }
-  }
+  claim (result is not none) == @can_cover(period)
+  claim if result is some(steps) { covers_exactly(steps, period) }
 
   next_stops = try @search(period)
   var steps = List<Step>(), stop = period.start
   while stop != period.end {
+    invariant every step in steps { @has(step.period) }
     invariant every moment: Moment {
-      steps.sum(step => times_counted(step.sign, step.period, moment))
+      count_at(steps, moment)
         == (if period.start <= moment { 1 } else { 0 }) - (if stop <= moment { 1 } else { 0 })
     }
 
@@ -51,29 +87,62 @@ pub fn Intervals.cover(self, period: Period) -> List<Step>? {
     stop = next
   }
 
+  prove covers_exactly(steps, period)
   steps
 }
 
 // Searches breadth first from the period's end until it meets the start. Returns, for each moment
 // that it reached, the next stop on a shortest route from there to the end.
 fn Intervals.search(self, period: Period) -> Map<Moment, Moment>? {
-  if not @other_ends.has(period.start) or not @other_ends.has(period.end) { return none }
+  claim if result is none { not @can_cover(period) }
+  claim if result is some(next_stops) {
+    every stop, next in next_stops { @joins(next, stop) }
+  }
 
-  var next_stops = Map<Moment, Moment>(), queue = Deque<Moment>()
-  queue.push_back(period.end)
-  while queue.pop_front() is some(stop) {
-    other_ends = @other_ends.get(stop) else panic("both ends of an interval are listed")
+  var next_stops = Map<Moment, Moment>(), reached: List<Moment> = [period.end], done = 0
+  while done < reached.size {
+    invariant 0 <= done <= reached.size
+      and reached.has(period.end)
+      and not reached.has(period.start)
+    invariant every stop, next in next_stops { reached.has(stop) and @joins(next, stop) }
+    invariant every at in 0..done {
+      every other: Moment {
+        if @joins(reached[at], other) { reached.has(other) }
+      }
+    }
 
-    // Sorting keeps the order in which intervals were added from deciding between equal routes.
-    for other in other_ends.sorted() {
+    stop = reached[done]
+    others = @other_ends_of(stop)
+    for seen, other in others {
+      invariant done < reached.size and reached[done] == stop
+      invariant reached.has(period.end) and not reached.has(period.start)
+      invariant every from, next in next_stops { reached.has(from) and @joins(next, from) }
+      invariant every at in 0..done {
+        every end: Moment {
+          if @joins(reached[at], end) { reached.has(end) }
+        }
+      }
+
+      invariant every at in 0..seen { reached.has(others[at]) }
+
       if other == period.end or next_stops.has(other) { continue }
       next_stops[other] = stop
       if other == period.start { return next_stops }
-      queue.push_back(other)
+      reached.push(other)
     }
+
+    done += 1
   }
 
+  proof @split_prevents_cover(reached, period)
   none
+}
+
+// Sorting keeps the order in which intervals were added from deciding between equal routes.
+fn Intervals.other_ends_of(self, moment: Moment) -> List<Moment> {
+  claim every other: Moment { result.has(other) == @joins(moment, other) }
+
+  if @other_ends.get(moment) is some(others) { others.sorted() } else { [] }
 }
 
 fn step_between(from: Moment, to: Moment) -> Step {

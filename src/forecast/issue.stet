@@ -1,12 +1,13 @@
 // What one issue says about one quantity at one place. Nothing here can see another issue.
 import ./amount { Amount }
-import ./intervals { Intervals, Sign, times_counted }
+import ./intervals { Intervals, Sign, Step, covers_exactly }
 import ./times { Period, ValidTime }
 
 // What an issue says for a valid time. It's disputed if the issue gave two different numbers.
 pub type Statement = agreed(Amount) | disputed
 
 pub type Issue { statements: Map<ValidTime, Statement>, intervals: Intervals }
+  claim every period: Period { @intervals.has(period) == @statements.has(:over(period)) }
 
 // A published accumulation that was added to a total, or subtracted from it.
 pub data Term { sign: Sign, period: Period, amount: Amount }
@@ -18,6 +19,25 @@ pub fn Issue.new() -> Issue { Issue { statements: Map(), intervals: Intervals.ne
 
 pub fn Issue.statement(self, valid: ValidTime) -> read Statement? { @statements.get(valid) }
 
+// Whether the issue has a reading at this instant, or intervals that can make up this period.
+pub spec fn Issue.covers(self, valid: ValidTime) -> Bool {
+  match valid {
+    :at(_) => @statements.has(valid)
+    :over(period) => @intervals.can_cover(period)
+  }
+}
+
+pub proof fn Issue.mentions_what_it_covers(self, valid: ValidTime) {
+  claim if @covers(valid) { @mentions(valid.start()) }
+
+  if valid is :over(period) { @intervals.cover_starts_at_an_end(period) }
+}
+
+// Whether the issue has a reading at this moment, or an interval that starts or ends at it.
+pub spec fn Issue.mentions(self, moment: Moment) -> Bool {
+  @statements.has(:at(moment)) or @intervals.has_end_at(moment)
+}
+
 pub fn Issue.add(edit self, valid: ValidTime, amount: Amount) {
   claim match (old self).statement(valid) {
     none => @statement(valid) == :agreed(amount)
@@ -27,6 +47,14 @@ pub fn Issue.add(edit self, valid: ValidTime, amount: Amount) {
 
   claim every other: ValidTime {
     other == valid or @statement(other) == (old self).statement(other)
+  }
+
+  claim every moment: Moment {
+    if @mentions(moment) {
+      (old self).mentions(moment)
+        or moment == valid.start()
+        or (valid is :over(period) and moment == period.end)
+    }
   }
 
   if edit @statements.get(valid) is some(statement) {
@@ -42,25 +70,19 @@ pub fn Issue.add(edit self, valid: ValidTime, amount: Amount) {
 pub spec fn Issue.supports(self, valid: ValidTime, amount: Amount, terms: [Term]) -> Bool {
   match valid {
     :at(_) => @statement(valid) == :agreed(amount) and terms.size == 0
-    :over(period) => covers_exactly(terms, period)
+    :over(period) => covers_exactly(steps_of(terms), period)
       and every term in terms { @statement(:over(term.period)) == :agreed(term.amount) }
   }
 }
 
-// Whether the terms count each moment of the period once, and no other moment.
-pub spec fn covers_exactly(terms: [Term], period: Period) -> Bool {
-  every moment: Moment {
-    terms.sum(term => times_counted(term.sign, term.period, moment))
-      == if period.start <= moment < period.end { 1 } else { 0 }
-  }
+spec fn steps_of(terms: [Term]) -> List<Step> {
+  terms.map(term => Step { sign: term.sign, period: term.period })
 }
 
 pub fn Issue.find(self, valid: ValidTime) -> Finding {
   claim if result is :found(amount, terms) { @supports(valid, amount, terms) }
-  claim if valid is :at(_) {
-    (result is :not_covered) == (@statement(valid) is none)
-      and (result is :conflict) == (@statement(valid) == :disputed)
-  }
+  claim (result is not :not_covered) == @covers(valid)
+  claim if valid is :at(_) { (result is :conflict) == (@statement(valid) == :disputed) }
 
   match valid {
     :at(moment) => @reading(moment)
@@ -78,15 +100,13 @@ fn Issue.reading(self, moment: Moment) -> Finding {
 
 fn Issue.total(self, period: Period) -> Finding {
   claim if result is :found(amount, terms) { @supports(:over(period), amount, terms) }
+  claim (result is not :not_covered) == @covers(:over(period))
 
   steps = @intervals.cover(period) else return :not_covered
   var terms = List<Term>()
   for at, step in steps {
     invariant every term in terms { @statement(:over(term.period)) == :agreed(term.amount) }
-    invariant every moment: Moment {
-      terms.sum(term => times_counted(term.sign, term.period, moment))
-        == steps[..at].sum(done => times_counted(done.sign, done.period, moment))
-    }
+    invariant steps_of(terms) == steps[..at]
 
     statement = @statement(:over(step.period)) else panic("each interval has a statement")
     :agreed(amount) = statement else return :conflict

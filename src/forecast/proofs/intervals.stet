@@ -1,0 +1,62 @@
+// Why a search that finds no route has missed no way to add and subtract intervals.
+//
+// The moments that it reached are one side of a split that no interval crosses. So however
+// intervals are combined, as many of them lead out of that side as into it. But a period with only
+// one end on that side leads out or in, so nothing can add up to it.
+part of intervals
+
+proof fn Intervals.split_prevents_cover(self, side: [Moment], period: Period) {
+  require side.has(period.start) != side.has(period.end)
+  require every stop in side {
+    every other: Moment {
+      if @joins(stop, other) { side.has(other) }
+    }
+  }
+
+  claim not @can_cover(period)
+
+  prove every steps: List<Step> {
+    if every step in steps { @has(step.period) } { not covers_exactly(steps, period) }
+  } by {
+    prove every step in steps { crossings(step.sign, step.period, side) == 0 }
+    if covers_exactly(steps, period) { cover_crosses_as_period(steps, period, side) }
+  }
+}
+
+// 1 if going along the period in this direction leaves the side, -1 if it enters, and otherwise 0.
+spec fn crossings(sign: Sign, period: Period, side: [Moment]) -> Int {
+  forward =
+    (if side.has(period.start) { 1 } else { 0 }) - (if side.has(period.end) { 1 } else { 0 })
+  if sign == :plus { forward } else { -forward }
+}
+
+proof fn cover_crosses_as_period(steps: [Step], period: Period, side: [Moment]) {
+  require covers_exactly(steps, period)
+  claim steps.sum(step => crossings(step.sign, step.period, side)) == crossings(:plus, period, side)
+
+  if side.last() is some(moment) {
+    rest = side[..side.size - 1]
+    cover_crosses_as_period(steps, period, rest)
+    prove every other: Moment { side.has(other) == (rest.has(other) or other == moment) }
+    if not rest.has(moment) {
+      one_more_moment(steps, rest, side, moment)
+      one_more_moment([Step { sign: :plus, period }], rest, side, moment)
+      prove count_at(steps, moment) == times_counted(:plus, period, moment)
+      prove count_at(steps, moment - 1us) == times_counted(:plus, period, moment - 1us)
+    }
+  }
+}
+
+// Adding a moment to a side changes the crossings by as much as the count jumps at that moment.
+proof fn one_more_moment(steps: [Step], rest: [Moment], side: [Moment], moment: Moment) {
+  require not rest.has(moment)
+  require every other: Moment { side.has(other) == (rest.has(other) or other == moment) }
+
+  spec before = moment - 1us  // This is `moment` itself at the very start of time.
+  claim steps.sum(step => crossings(step.sign, step.period, side))
+    == steps.sum(step => crossings(step.sign, step.period, rest))
+      + count_at(steps, moment)
+      - if before < moment { count_at(steps, before) } else { 0 }
+
+  if steps.size > 0 { one_more_moment(steps[..steps.size - 1], rest, side, moment) }
+}
