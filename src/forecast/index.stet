@@ -1,4 +1,6 @@
 // Keeps forecast values, and answers queries from just those that were out at a given moment.
+part proofs/no_hindsight
+
 import sorted { SortedMap }
 import ./amount { Amount }
 import ./issue { Finding, Issue, Term }
@@ -36,22 +38,19 @@ pub fn Answer.issued(self) -> Moment? {
 pub type Index { histories: Map<Series, History> }
 
 // Every issue of one series.
-type History {
-  issues: Map<Moment, Issue>,
-  first_issued: Moment?,
-
-  // For each moment, the issues that have a reading at it, or an interval that starts or ends at
-  // it. No other issue can answer a query whose valid time starts then.
-  mentions: Map<Moment, SortedMap<Moment, ()>>,
-}
+type History { issues: Map<Moment, Issue>, first_issued: Moment?, mentions: Mentions }
   claim if @first_issued is some(first) { @issues.has(first) }
   claim every issued, _ in @issues { @first_issued is some(first) and first <= issued }
-  claim every _, listed in @mentions { listed.is_valid() }
   claim every issued, issue in @issues {
     every moment: Moment {
-      if issue.mentions(moment) { @mentions.get(moment) is some(listed) and listed.has(issued) }
+      if issue.mentions(moment) { @mentions.has(moment, issued) }
     }
   }
+
+// For each moment, the issues that have a reading at it, or an interval that starts or ends at it.
+// No other issue can answer a query whose valid time starts then.
+type Mentions { by_moment: Map<Moment, SortedMap<Moment, ()>> }
+  claim every _, listed in @by_moment { listed.is_valid() }
 
 pub fn Index.new() -> Index { Index { histories: Map() } }
 
@@ -64,6 +63,11 @@ pub fn Index.issue(self, series: Series, issued: Moment) -> read Issue? {
 
 // Adds a value. Values may come in any order, and more than once.
 pub fn Index.add(edit self, value: Value) {
+  // The value goes into its own issue, and no other issue changes.
+  claim identical(
+    @issue(value.series, value.issued),
+    with_value((old self).issue(value.series, value.issued), value),
+  )
   claim every series: Series {
     every issued: Moment {
       (series == value.series and issued == value.issued)
@@ -72,6 +76,13 @@ pub fn Index.add(edit self, value: Value) {
   }
 
   @histories.get_or_insert(value.series, History.new()).add(value)
+}
+
+// For claims, which can't call `Issue.add` themselves since it edits.
+fn with_value(before: read Issue?, value: Value) -> Issue? {
+  var after = if before is some(issue) { copy issue } else { Issue.new() }
+  after.add(value.valid, value.amount)
+  after
 }
 
 // Answers from the newest issue that was out at `query.as_of` and covers `query.valid`.
@@ -108,14 +119,12 @@ pub fn Index.answer(self, query: Query) -> Answer {
 
   prove @issue(series, first) is not none
   prove every time, other in history.issues {
-    if other.covers(valid) {
-      history.mentions.get(valid.start()) is some(listed) and listed.has(time)
-    }
+    if other.covers(valid) { history.mentions.has(valid.start(), time) }
   } by {
     other.mentions_what_it_covers(valid)
   }
 
-  candidates = history.mentions.get(valid.start()) else return :unavailable(:not_covered)
+  candidates = history.mentions.by_moment.get(valid.start()) else return :unavailable(:not_covered)
   for entry in candidates.iter().at_most(as_of).descending() {
     invariant every left in _rest.entries() { left.key <= as_of }
     invariant every time, other in history.issues {
@@ -139,22 +148,32 @@ fn answer_of(issued: Moment, take finding: Finding) -> Answer {
 }
 
 fn History.new() -> History {
-  History { issues: Map(), first_issued: none, mentions: Map() }
+  History { issues: Map(), first_issued: none, mentions: Mentions { by_moment: Map() } }
 }
 
 fn History.add(edit self, value: Value) {
+  claim identical(@issues.get(value.issued), with_value((old @issues).get(value.issued), value))
   claim every issued: Moment {
     issued == value.issued or identical(@issues.get(issued), (old @issues).get(issued))
   }
 
   @issues.get_or_insert(value.issued, Issue.new()).add(value.valid, value.amount)
   @first_issued = min(@first_issued else value.issued, value.issued)
-  note_mentions(edit @mentions, value)
+  @mentions.add(value.valid.start(), value.issued)
+  if value.valid is :over(period) { @mentions.add(period.end, value.issued) }
 }
 
-fn note_mentions(edit mentions: Map<Moment, SortedMap<Moment, ()>>, value: Value) {
-  _ = mentions.get_or_insert(value.valid.start(), SortedMap.new()).put(value.issued, ())
-  if value.valid is :over(period) {
-    _ = mentions.get_or_insert(period.end, SortedMap.new()).put(value.issued, ())
+spec fn Mentions.has(self, moment: Moment, issued: Moment) -> Bool {
+  @by_moment.get(moment) is some(listed) and listed.has(issued)
+}
+
+fn Mentions.add(edit self, moment: Moment, issued: Moment) {
+  claim @has(moment, issued)
+  claim every other: Moment {
+    every time: Moment {
+      if (old self).has(other, time) { @has(other, time) }
+    }
   }
+
+  _ = @by_moment.get_or_insert(moment, SortedMap.new()).put(issued, ())
 }
