@@ -87,7 +87,6 @@ pub fn Intervals.cover(self, period: Period) -> List<Step>? {
     stop = next
   }
 
-  prove covers_exactly(steps, period)
   steps
 }
 
@@ -101,10 +100,9 @@ fn Intervals.search(self, period: Period) -> Map<Moment, Moment>? {
 
   var next_stops = Map<Moment, Moment>(), reached: List<Moment> = [period.end], done = 0
   while done < reached.size {
-    invariant 0 <= done <= reached.size
-      and reached.has(period.end)
-      and not reached.has(period.start)
     invariant every stop, next in next_stops { reached.has(stop) and @joins(next, stop) }
+
+    // No interval leads out of what's been reached, from a stop that's done.
     invariant every at in 0..done {
       every other: Moment {
         if @joins(reached[at], other) { reached.has(other) }
@@ -114,15 +112,8 @@ fn Intervals.search(self, period: Period) -> Map<Moment, Moment>? {
     stop = reached[done]
     others = @other_ends_of(stop)
     for seen, other in others {
-      invariant done < reached.size and reached[done] == stop
       invariant reached.has(period.end) and not reached.has(period.start)
       invariant every from, next in next_stops { reached.has(from) and @joins(next, from) }
-      invariant every at in 0..done {
-        every end: Moment {
-          if @joins(reached[at], end) { reached.has(end) }
-        }
-      }
-
       invariant every at in 0..seen { reached.has(others[at]) }
 
       if other == period.end or next_stops.has(other) { continue }

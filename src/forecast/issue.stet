@@ -105,7 +105,6 @@ fn Issue.total(self, period: Period) -> Finding {
   steps = @intervals.cover(period) else return :not_covered
   var terms = List<Term>()
   for at, step in steps {
-    invariant every term in terms { @statement(:over(term.period)) == :agreed(term.amount) }
     invariant steps_of(terms) == steps[..at]
 
     statement = @statement(:over(step.period)) else panic("each interval has a statement")

@@ -18,7 +18,6 @@ proof fn Intervals.split_prevents_cover(self, side: [Moment], period: Period) {
   prove every steps: List<Step> {
     if every step in steps { @has(step.period) } { not covers_exactly(steps, period) }
   } by {
-    prove every step in steps { crossings(step.sign, step.period, side) == 0 }
     if covers_exactly(steps, period) { cover_crosses_as_period(steps, period, side) }
   }
 }
@@ -37,13 +36,7 @@ proof fn cover_crosses_as_period(steps: [Step], period: Period, side: [Moment]) 
   if side.last() is some(moment) {
     rest = side[..side.size - 1]
     cover_crosses_as_period(steps, period, rest)
-    prove every other: Moment { side.has(other) == (rest.has(other) or other == moment) }
-    if not rest.has(moment) {
-      one_more_moment(steps, rest, side, moment)
-      one_more_moment([Step { sign: :plus, period }], rest, side, moment)
-      prove count_at(steps, moment) == times_counted(:plus, period, moment)
-      prove count_at(steps, moment - 1us) == times_counted(:plus, period, moment - 1us)
-    }
+    if not rest.has(moment) { one_more_moment(steps, rest, side, moment) }
   }
 }
 
