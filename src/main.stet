@@ -2,7 +2,7 @@
 import cli
 import io
 import system
-import ./forecast/index { Forecast, Index, Query, Reason, Series }
+import ./forecast/forecast { Forecast, Index, Query, Reason, Series }
 import ./forecast/tables
 import ./forecast/times { format_moment, parse_moment, parse_valid_time }
 

@@ -2,6 +2,9 @@
 //
 // Floats would make 5.3 - 2.1 into 3.1999999999999997. A fixed count of places would have to refuse
 // or round what forecast files really hold, from 1.2345678e-05 metres of rain to 1e10 joules.
+
+pub module
+
 import big
 
 // The number `coefficient * 10^exponent`. It's only made by `shortest`, so `==` compares values.

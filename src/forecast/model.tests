@@ -2,7 +2,7 @@
 // of rows, and finds totals by trying every way to add, subtract or leave out each interval.
 import random
 import ./amount { Amount }
-import ./index { Answer, Index, Query, Series, Value }
+import ./forecast { Answer, Index, Query, Series, Value }
 import ./times { Period, ValidTime }
 
 // The world is small, so that rows often meet. Times are in hours.

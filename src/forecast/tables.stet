@@ -1,8 +1,11 @@
 // Forecast values, queries and answers as CSV. Columns are found by name, and any others are
 // ignored.
+
+pub module
+
 import csv
 import ./amount { Amount }
-import ./index { Answer, Query, Series, Value }
+import ./forecast { Answer, Query, Series, Value }
 import ./times { ValidTime, format_moment, parse_moment, parse_valid_time }
 
 pub data TableError { line: Int, message: Text }

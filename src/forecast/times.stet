@@ -1,4 +1,7 @@
 // The times that a forecast describes, and how they're written.
+
+pub module
+
 import time
 
 // The time from `start` up to `end`, which isn't part of it.
@@ -21,7 +24,7 @@ pub table TimeError | message: Str {
 }
 
 // Reads an RFC 3339 time with any offset.
-pub fn parse_moment(text: Str) -> Moment {
+pub fn parse_moment(text: Str) -> Moment fails TimeError {
   moment = time.parse(text) else fail TimeError.not_a_time
 
   // std drops digits after the microseconds, and reads a leap second as the next second. Either
@@ -40,7 +43,7 @@ pub fn parse_moment(text: Str) -> Moment {
 const digits = ascii_set("0123456789")
 
 // Reads an instant, or a period that's written as START/END.
-pub fn parse_valid_time(text: Str) -> ValidTime {
+pub fn parse_valid_time(text: Str) -> ValidTime fails TimeError {
   (first, second) = text.cut('/')
   start = parse_moment(first)
   end = parse_moment(second else return :at(start))

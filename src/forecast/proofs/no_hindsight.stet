@@ -1,5 +1,5 @@
 // The library's main rule, stated for whole runs of the real `add` and `answer`.
-part of index
+part of forecast
 
 // Loading any values in any order gives the same answer as leaving out those that came too late.
 pub fn later_issues_change_nothing(values: [Value], query: Query) -> Bool {

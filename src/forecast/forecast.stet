@@ -1,10 +1,16 @@
 // Keeps forecast values, and answers queries from just those that were out at a given moment.
+
+pub module
+
 part proofs/no_hindsight
 
 import sorted { SortedMap }
 import ./amount { Amount }
-import ./issue { Finding, Issue, Term }
+import ./issue as issues { Finding, Issue }
 import ./times { ValidTime }
+import ./intervals
+
+pub type Sign = intervals.Sign
 
 // One quantity at one place. Names are compared exactly.
 pub data Series { place: Text, quantity: Text }
@@ -19,6 +25,9 @@ pub type Answer = found(Forecast) | unavailable(Reason)
 
 // The terms show how a total was worked out. A reading has none.
 pub data Forecast { issued: Moment, amount: Amount, terms: List<Term> }
+
+// An accumulation's `sign`, `period` and `amount`.
+pub type Term = issues.Term
 
 // Like a forecast, a reason only depends on what had been issued by the query's moment.
 pub type Reason =
@@ -55,7 +64,7 @@ type Mentions { by_moment: Map<Moment, SortedMap<Moment, ()>> }
 pub fn Index.new() -> Index { Index { histories: Map() } }
 
 // What the index holds for one series and issue time. The claims below are all in these terms.
-pub fn Index.issue(self, series: Series, issued: Moment) -> read Issue? {
+fn Index.issue(self, series: Series, issued: Moment) -> read Issue? {
   from self
 
   (try @histories.get(series)).issues.get(issued)
