@@ -61,7 +61,13 @@ type History { issues: Map<Moment, Issue>, first_issued: Moment?, mentions: Ment
 type Mentions { by_moment: Map<Moment, SortedMap<Moment, ()>> }
   claim every _, listed in @by_moment { listed.is_valid() }
 
-pub fn Index.new() -> Index { Index { histories: Map() } }
+pub fn Index.new() -> Index {
+  claim every series: Series {
+    every issued: Moment { result.issue(series, issued) is none }
+  }
+
+  Index { histories: Map() }
+}
 
 // What the index holds for one series and issue time. The claims below are all in these terms.
 fn Index.issue(self, series: Series, issued: Moment) -> read Issue? {

@@ -15,7 +15,11 @@ pub data Term { sign: Sign, period: Period, amount: Amount }
 // What an issue has to say to a question. A reading has no terms.
 pub type Finding = found(amount: Amount, terms: List<Term>) | conflict | not_covered
 
-pub fn Issue.new() -> Issue { Issue { statements: Map(), intervals: Intervals.new() } }
+pub fn Issue.new() -> Issue {
+  claim every valid: ValidTime { result.statement(valid) is none }
+
+  Issue { statements: Map(), intervals: Intervals.new() }
+}
 
 pub fn Issue.statement(self, valid: ValidTime) -> read Statement? { @statements.get(valid) }
 
@@ -75,6 +79,10 @@ pub spec fn Issue.supports(self, valid: ValidTime, amount: Amount, terms: [Term]
   }
 }
 
+pub spec fn Issue.has_disputed_interval(self) -> Bool {
+  any period: Period { @statement(:over(period)) == :disputed }
+}
+
 spec fn steps_of(terms: [Term]) -> List<Step> {
   terms.map(term => Step { sign: term.sign, period: term.period })
 }
@@ -83,6 +91,7 @@ pub fn Issue.find(self, valid: ValidTime) -> Finding {
   claim if result is :found(amount, terms) { @supports(valid, amount, terms) }
   claim (result is not :not_covered) == @covers(valid)
   claim if valid is :at(_) { (result is :conflict) == (@statement(valid) == :disputed) }
+  claim if valid is :over(_) and result is :conflict { @has_disputed_interval() }
 
   match valid {
     :at(moment) => @reading(moment)
@@ -101,6 +110,7 @@ fn Issue.reading(self, moment: Moment) -> Finding {
 fn Issue.total(self, period: Period) -> Finding {
   claim if result is :found(amount, terms) { @supports(:over(period), amount, terms) }
   claim (result is not :not_covered) == @covers(:over(period))
+  claim if result is :conflict { @has_disputed_interval() }
 
   steps = @intervals.cover(period) else return :not_covered
   var terms = List<Term>()
