@@ -19,3 +19,20 @@
 5. A total counts every moment of my period exactly once, and no moment outside it. If no issue's
    intervals can do that, it's unavailable. Nothing is prorated, interpolated or rounded.
 6. The order in which values are loaded, or loading one twice, never changes an answer.
+
+## Other rules
+- Whether a value is a reading or an accumulation is decided by its own valid time, and not by its
+  quantity, so one quantity may have both.
+- A difference below zero is reported as it is. Some quantities, such as net radiation, can be
+  negative, and the index doesn't know which.
+- If two ways to cover a period have equally few intervals, their times alone decide between them.
+- Intervals are chosen by their times alone, so a total is a conflict if one of those chosen is
+  disputed, even when a longer way around it exists.
+- The reason for an unavailable answer follows rule 1 too. A place that only appears in later issues
+  looks the same as a misspelled one.
+- A row that can't be read stops the command before any answer, whenever it claims to be issued.
+  That includes a blank name, and an empty or NaN value: leave out the row for a missing value.
+- A time that's finer than a microsecond, or is a leap second, is refused. Rounding it could move
+  an issue across a query's moment.
+- A number may have any count of digits, but its exponent is from -999 to 999.
+- Blank lines, and rows whose cells are all empty, are skipped. Spaces in a cell aren't trimmed.

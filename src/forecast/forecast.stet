@@ -6,11 +6,9 @@ part proofs/no_hindsight
 
 import sorted { SortedMap }
 import ./amount { Amount }
+import ./intervals
 import ./issue as issues { Finding, Issue }
 import ./times { ValidTime }
-import ./intervals
-
-pub type Sign = intervals.Sign
 
 // One quantity at one place. Names are compared exactly.
 pub data Series { place: Text, quantity: Text }
@@ -28,6 +26,7 @@ pub data Forecast { issued: Moment, amount: Amount, terms: List<Term> }
 
 // An accumulation's `sign`, `period` and `amount`.
 pub type Term = issues.Term
+pub type Sign = intervals.Sign
 
 // Like a forecast, a reason only depends on what had been issued by the query's moment.
 pub type Reason =
