@@ -152,6 +152,7 @@ fn busy_rows(seed: u32) -> List<Row> {
 }
 
 test "answers agree with the model" (rows: List<Row>, source: Source, as_of: IssueHour) {
+  set_time_limit(120s)  // With all ten intervals in one issue, the model tries 3^10 ways.
   expect_as_modeled(rows, source, as_of)
 }
 
