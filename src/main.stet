@@ -55,22 +55,18 @@ fn ask(files: [cli.File], question: Question) -> u8 {
   }
 
   match load(files).answer(query) {
-    :found(forecast) => {
-      print_forecast(forecast)
-      0
-    }
-    :unavailable(reason) => {
-      Console.print("unavailable: {explain(reason, query)}")
-      1
-    }
+    :found(forecast) => finish(describe(forecast), exit_code: 0)
+    :unavailable(reason) => finish("unavailable: {explain(reason, query)}\n", exit_code: 1)
   }
 }
 
-fn print_forecast(forecast: Forecast) {
-  Console.print("{forecast.amount} (issued {format_moment(forecast.issued)})")
+fn describe(forecast: Forecast) -> Text {
+  var text = "{forecast.amount} (issued {format_moment(forecast.issued)})\n"
   for term in forecast.terms {
-    Console.print("  {term.sign.symbol} {term.amount} over {term.period}")
+    text.add("  {term.sign.symbol} {term.amount} over {term.period}\n")
   }
+
+  text
 }
 
 fn explain(reason: Reason, query: Query) -> Text {
@@ -91,12 +87,16 @@ fn replay(query_file: cli.File, files: [cli.File]) -> u8 {
   }
 
   index = load(files)
-  answers = tables.write_answers(queries, query => index.answer(query))
-  io.with_stdout(add => add(answers)) catch e {
+  finish(tables.write_answers(queries, query => index.answer(query)), exit_code: 0)
+}
+
+// Prints a command's output. Returns `exit_code`, or 3 if any of the output was lost.
+fn finish(output: Str, exit_code: u8) -> u8 {
+  io.with_stdout(add => add(output)) catch e {
     return io.report(3, "forecasts: the output is incomplete: {e}")
   }
 
-  0
+  exit_code
 }
 
 fn load(files: [cli.File]) -> Index {
