@@ -36,3 +36,96 @@ test "the first and last times read back" {
   text = "0000-01-01T00:00:00Z/9999-12-31T23:59:59.999999Z"
   expect "{parse_valid_time(text)}" == text
 }
+
+// The tests below spell drawn times by their own calendar, which shares nothing with std's.
+
+type Year = Int where 1 <= it <= 9998  // Any offset keeps these within RFC 3339's years.
+type Month = Int where 1 <= it <= 12
+type Day = Int where 1 <= it <= 31
+type Hour = Int where 0 <= it <= 23
+type Sixty = Int where 0 <= it <= 59
+type Micros = Int where 0 <= it <= 999_999
+
+data WallClock { year: Year, month: Month, day: Day, hour: Hour, minute: Sixty, second: Sixty }
+data Offset { is_west: Bool, hours: Hour, minutes: Sixty, form: OffsetForm }
+type OffsetForm = colon | no_colon | hours_only | upper_z | lower_z
+
+fn is_leap(year: Int) -> Bool { year % 4 == 0 and (year % 100 != 0 or year % 400 == 0) }
+
+fn month_lengths(year: Int) -> [Int; 12] {
+  [31, if is_leap(year) { 29 } else { 28 }, 31, 30, 31, 30, 31, 31, 30, 31, 30, 31]
+}
+
+fn days_before(year: Int) -> Int {
+  past = year - 1
+  past * 365 + past / 4 - past / 100 + past / 400
+}
+
+fn WallClock.exists(self) -> Bool { @day <= month_lengths(@year)[@month - 1] }
+
+fn WallClock.in_utc(self) -> Moment {
+  day_of_year = month_lengths(@year)[..@month - 1].sum() + @day - 1
+  days = days_before(@year) - days_before(1970) + day_of_year
+  Moment.epoch() + days * 24h + @hour * 1h + @minute * 1m + @second * 1s
+}
+
+fn WallClock.spelled(self, separator: Str) -> Text {
+  "{@year.zero_pad(4)}-{@month.zero_pad(2)}-{@day.zero_pad(2)}{separator}"
+    + "{@hour.zero_pad(2)}:{@minute.zero_pad(2)}:{@second.zero_pad(2)}"
+}
+
+// Returns the offset's text, and how far its clocks are ahead of UTC.
+fn Offset.spelled(self) -> (Text, Duration) {
+  (sign, factor) = if @is_west { ("-", -1) } else { ("+", 1) }
+  hours = "{sign}{@hours.zero_pad(2)}"
+  match @form {
+    :colon => ("{hours}:{@minutes.zero_pad(2)}", factor * (@hours * 1h + @minutes * 1m))
+    :no_colon => ("{hours}{@minutes.zero_pad(2)}", factor * (@hours * 1h + @minutes * 1m))
+    :hours_only => (hours, factor * @hours * 1h)
+    :upper_z => ("Z", 0s)
+    :lower_z => ("z", 0s)
+  }
+}
+
+test "every spelling reads as its own moment" (clock: WallClock, micros: Micros, offset: Offset) {
+  (zone, ahead) = offset.spelled()
+  for separator in ["T", "t", " "] {
+    for places in 0..=12 {
+      decimals = "{micros.zero_pad(6)}000000".first_bytes(places)
+      text = "{clock.spelled(separator)}{if places > 0 { "." } else { "" }}{decimals}{zone}"
+      if clock.exists() {
+        kept = micros - micros % Int(10).pow(max(6 - places, 0))
+        expect parse_moment(text) == clock.in_utc() + kept * 1us - ahead
+      } else {
+        expect parse_moment(text) fails :not_a_time
+      }
+    }
+  }
+}
+
+test "any digit past the microseconds is refused" (clock: WallClock, micros: Micros, zone: Offset) {
+  start = "{WallClock { ..clock, day: min(clock.day, 28) }.spelled("T")}.{micros.zero_pad(6)}"
+  for zeros in 0..12 {
+    for digit in 1..=9 {
+      expect parse_moment("{start}{"0".repeat(zeros)}{digit}0{zone.spelled().0}") fails :too_fine
+    }
+  }
+}
+
+test "a moment is printed as its time in UTC" (drawn: WallClock, micros: Micros) {
+  clock = WallClock { ..drawn, day: min(drawn.day, month_lengths(drawn.year)[drawn.month - 1]) }
+  text = format_moment(clock.in_utc() + micros * 1us)
+  expect text.starts_with(clock.spelled("T")) and text.ends_with("Z")
+  expect parse_moment(text) == clock.in_utc() + micros * 1us
+}
+
+test "the end of February is right in every kind of year" {
+  year = each(1900, 1969, 2000, 2027, 2028, 2100)
+  leap_day = WallClock { year, month: 2, day: 29, hour: 23, minute: 30, second: 0 }
+  text = "{leap_day.spelled("T")}-01:00"
+  if is_leap(year) {
+    expect format_moment(parse_moment(text)) == "{year}-03-01T00:30:00Z"
+  } else {
+    expect parse_moment(text) fails :not_a_time
+  }
+}
