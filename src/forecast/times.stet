@@ -25,6 +25,10 @@ pub table TimeError | message: Str {
 
 // Reads an RFC 3339 time with any offset.
 pub fn parse_moment(text: Str) -> Moment fails TimeError {
+  claim never panics
+  claim succeeds == (time.is_valid_timestamp(text) and not is_too_fine(text))
+  claim if succeeds { means(text, result) }
+
   moment = time.parse(text) else fail TimeError.not_a_time
 
   // std drops digits after the microseconds, and reads a leap second as the next second. Either
@@ -40,10 +44,38 @@ pub fn parse_moment(text: Str) -> Moment fails TimeError {
   moment
 }
 
+// Whether this is the moment that RFC 3339 gives for the text, with no nanosecond lost.
+spec fn means(text: [u8], moment: Moment) -> Bool {
+  time.parsed_timestamp(text) is some((seconds, nanos, _))
+    and moment.micros() * 1000 == seconds * 1_000_000_000 + nanos
+}
+
+// Whether a time is a leap second, or has a decimal after its sixth that isn't 0. The seconds of
+// 2027-01-04T06:00:00.123456Z are at 17, and its decimals start at 20.
+spec fn is_too_fine(text: [u8]) -> Bool {
+  text.size > 19
+    and (text[17..19] == "60"
+      or text[19] == '.' and any at in 26..text.size {
+        text[at] != '0' and every earlier in 20..at + 1 { text[earlier].is_digit() }
+      })
+}
+
 const digits = ascii_set("0123456789")
 
 // Reads an instant, or a period that's written as START/END.
 pub fn parse_valid_time(text: Str) -> ValidTime fails TimeError {
+  claim never panics
+
+  // A period is never read as an instant, and each of its ends is read exactly.
+  claim if succeeds {
+    match result {
+      :at(moment) => not text.has('/') and means(text, moment)
+      :over(period) => text.cut('/') is (start, some(end))
+        and means(start, period.start)
+        and means(end, period.end)
+    }
+  }
+
   (first, second) = text.cut('/')
   start = parse_moment(first)
   end = parse_moment(second else return :at(start))
