@@ -1,4 +1,6 @@
 // These tests run the real main on a simulated machine.
+import random
+import time
 import server/scenarios { CommandResult, run_command, write_file }
 
 const example: [u8] = embed "../examples/forecasts.csv"
@@ -119,5 +121,116 @@ test "replay prints nothing if any query is invalid" with scenarios {
     )
     expect run_command("replay f.csv q.csv")
       == refused("f.csv: line 1: the header has no column named as_of")
+  })
+}
+
+// The rest tries drawn files. What's expected is worked out from the drawn moments, and never from
+// their text, so a time that's misread can't be misread on both sides.
+
+// Each issue gives a reading at noon and the two halves of Thursday.
+data DrawnIssue { issued: Moment, reading: Int, morning: Int, evening: Int }
+
+const morning = "2027-01-07T00:00:00Z/{noon}"
+const evening = "{noon}/2027-01-08T00:00:00Z"
+
+// These are around the start of 2027. Many are a microsecond apart, and many are as far apart as
+// two time zones are.
+fn draw_moment(edit rng: random.Rng) -> Moment {
+  fractions = [-1us, 0us, 1us, 10us, 100ms, 999_999us]
+  Moment.from_seconds(1_798_761_600) + (rng.below(5) - 2) * 30m + fractions[rng.below(6)]
+}
+
+// Spells a moment with a drawn offset, and a drawn count of zeros after its fraction.
+fn spell(moment: Moment, edit rng: random.Rng) -> Text {
+  minutes = if rng.below(2) == 0 { (rng.below(5) - 2) * 30 } else { rng.below(2879) - 1439 }
+  sign = if minutes < 0 { "-" } else { "+" }
+  offset = "{sign}{(minutes.abs() / 60).zero_pad(2)}:{(minutes.abs() % 60).zero_pad(2)}"
+  local = time.Timestamp.of(moment + minutes * 1m).format_fixed(6).trim_suffix("Z")
+  short = local.without_trailing_zeros()
+  zeros = if short.has('.') { "0".repeat(rng.below(6)) } else { "" }
+  short + zeros + if minutes == 0 and rng.below(2) == 0 { "Z" } else { offset }
+}
+
+fn draw_issues(edit rng: random.Rng) -> List<DrawnIssue> {
+  var issues = List<DrawnIssue>()
+  for _ in 0..rng.below(12) {
+    issued = draw_moment(edit rng)
+    if issues.any(issue => issue.issued == issued) { continue }
+    issues.push(DrawnIssue {
+      issued,
+      reading: rng.below(1000),
+      morning: rng.below(1000),
+      evening: rng.below(1000),
+    })
+  }
+
+  issues
+}
+
+// Deals the rows out to a.csv and b.csv in a drawn order. Some come twice, spelled another way.
+fn write_issues(issues: [DrawnIssue], edit rng: random.Rng) {
+  var rows = List<Text>()
+  for issue in issues {
+    for (valid, n) in [(noon, issue.reading), (morning, issue.morning), (evening, issue.evening)] {
+      for _ in 0..=rng.below(2) {
+        rows.push("Oslo,x,{spell(issue.issued, edit rng)},{valid},{n}\n")
+      }
+    }
+  }
+
+  rng.shuffle(edit rows)
+  split = rng.below(rows.size + 1)
+  write_file("a.csv", header + rows[..split].join(""))
+  write_file("b.csv", header + rows[split..].join(""))
+}
+
+fn newest_by(issues: [DrawnIssue], as_of: Moment) -> DrawnIssue? {
+  issues.filter(issue => issue.issued <= as_of).max_by(issue => issue.issued)
+}
+
+fn in_utc(moment: Moment) -> Text { "{time.Timestamp.of(moment)}" }
+
+test "replay only sees what was out, however times are spelled" (seed: u32) with scenarios {
+  var rng = random.new(u64(seed))
+  issues = draw_issues(edit rng)
+  var queries = "place,quantity,valid,as_of\n"
+  var expected = "place,quantity,valid,as_of,status,value,issued\n"
+  for _ in 0..12 {
+    as_of = draw_moment(edit rng)
+    for valid in [noon, thursday] {
+      queries.add("Oslo,x,{valid},{spell(as_of, edit rng)}\n")
+      answer = if newest_by(issues, as_of) is some(issue) {
+        n = if valid == noon { issue.reading } else { issue.morning + issue.evening }
+        "found,{n},{in_utc(issue.issued)}"
+      } else {
+        "nothing_issued,,"
+      }
+
+      expected.add("Oslo,x,{valid},{in_utc(as_of)},{answer}\n")
+    }
+  }
+
+  with_tool(() => {
+    write_file("q.csv", queries)
+    write_issues(issues, edit rng)
+    expect run_command("replay q.csv a.csv b.csv") == CommandResult { stdout: expected }
+  })
+}
+
+test "ask only sees what was out, however times are spelled" (seed: u32) with scenarios {
+  var rng = random.new(u64(seed))
+  issues = draw_issues(edit rng)
+  with_tool(() => {
+    write_issues(issues, edit rng)
+    for _ in 0..4 {
+      as_of = draw_moment(edit rng)
+      expected = if newest_by(issues, as_of) is some(issue) {
+        CommandResult { stdout: "{issue.reading} (issued {in_utc(issue.issued)})\n" }
+      } else {
+        unavailable("nothing had been issued for that place and quantity")
+      }
+
+      expect run_ask("x", noon, spell(as_of, edit rng), "a.csv b.csv") == expected
+    }
   })
 }
