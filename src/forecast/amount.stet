@@ -5,21 +5,67 @@
 
 pub module
 
+part proofs/amount
+
 import big
 
-// The number `coefficient * 10^exponent`. It's only made by `shortest`, so `==` compares values.
+// The number `coefficient * 10^exponent`. A number has only one form, so `==` compares values.
 pub type Amount { coefficient: big.Integer, exponent: Int }
+  claim if @coefficient.value() == 0 { @exponent == 0 } else { @coefficient.value() % 10 != 0 }
 
-pub fn Amount.zero() -> Amount { Amount { coefficient: big.Integer.from_int(0), exponent: 0 } }
+// Whether this many decimal places are enough to write the number.
+pub spec fn Amount.fits(self, places: Int) -> Bool { places >= 0 and places + @exponent >= 0 }
 
-pub fn Amount.from_int(n: Int) -> Amount { shortest(big.Integer.from_int(n), 0) }
+// The number times 10^places, which is whole if it fits. Claims do their arithmetic on these.
+pub spec fn Amount.scaled(self, places: Int) -> Int {
+  @coefficient.value() * big.power(10, places + @exponent)
+}
+
+pub fn Amount.zero() -> Amount {
+  claim every places: Int {
+    if places >= 0 { result.fits(places) and result.scaled(places) == 0 }
+  }
+
+  Amount { coefficient: big.Integer.from_int(0), exponent: 0 }
+}
+
+pub fn Amount.from_int(n: Int) -> Amount {
+  claim result.fits(0) and result.scaled(0) == n
+
+  shortest(big.Integer.from_int(n), 0)
+}
 
 pub fn Amount.plus(self, other: Amount) -> Amount {
+  claim every places: Int {
+    if @fits(places) and other.fits(places) {
+      result.fits(places) and result.scaled(places) == @scaled(places) + other.scaled(places)
+    }
+  }
+
   exponent = min(@exponent, other.exponent)
+  prove every places: Int {
+    if @fits(places) and other.fits(places) {
+      @coefficient.value() * big.power(10, @exponent - exponent) * big.power(10, places + exponent)
+          == @scaled(places)
+        and other.coefficient.value() * big.power(10, other.exponent - exponent)
+            * big.power(10, places + exponent)
+          == other.scaled(places)
+    }
+  } by {
+    powers_add(@exponent - exponent, places + exponent)
+    powers_add(other.exponent - exponent, places + exponent)
+  }
+
   shortest(@in_units_of(exponent).add(other.in_units_of(exponent)), exponent)
 }
 
-pub fn Amount.negated(self) -> Amount { Amount { ..self, coefficient: @coefficient.neg() } }
+pub fn Amount.negated(self) -> Amount {
+  claim every places: Int {
+    result.fits(places) == @fits(places) and result.scaled(places) == -@scaled(places)
+  }
+
+  Amount { ..self, coefficient: @coefficient.neg() }
+}
 
 // Returns the nearest float, or none if this is too large for one.
 pub fn Amount.to_float(self) -> F64? {
@@ -62,6 +108,7 @@ pub Amount is Shown {
 // Returns how many times 10^exponent goes into this.
 fn Amount.in_units_of(self, exponent: Int) -> big.Integer {
   require exponent <= @exponent
+  claim result.value() == @coefficient.value() * big.power(10, @exponent - exponent)
 
   if exponent == @exponent { return @coefficient }
   @coefficient.mul(power_of_ten(@exponent - exponent))
@@ -71,13 +118,34 @@ fn power_of_ten(exponent: Size) -> big.Integer { big.Integer.from_int(10).pow(ex
 
 // Moves the coefficient's trailing zeros into the exponent, so that a number has only one form.
 fn shortest(take coefficient: big.Integer, exponent: Int) -> Amount {
-  if coefficient.is_zero() { return Amount.zero() }
-
-  ten = big.Integer.from_int(10)
-  var amount = Amount { coefficient, exponent }
-  while amount.coefficient.div_rem_truncated(ten) is some(parts) and parts.remainder.is_zero() {
-    amount = Amount { coefficient: parts.quotient, exponent: amount.exponent + 1 }
+  claim every places: Int {
+    if places >= 0 and places + exponent >= 0 {
+      result.fits(places)
+        and result.scaled(places) == (old coefficient).value() * big.power(10, places + exponent)
+    }
   }
 
-  amount
+  if coefficient.is_zero() { return Amount.zero() }
+
+  spec whole = coefficient.value()
+  ten = big.Integer.from_int(10)
+  var rest = coefficient, zeros = 0
+  while rest.div_rem_truncated(ten) is some(parts) and parts.remainder.is_zero() {
+    invariant zeros >= 0 and rest.value() != 0 and rest.value() * big.power(10, zeros) == whole
+    decreases rest.magnitude.value()
+
+    rest = parts.quotient
+    zeros += 1
+  }
+
+  prove every places: Int {
+    if places + exponent >= 0 {
+      rest.value() * big.power(10, places + exponent + zeros)
+        == whole * big.power(10, places + exponent)
+    }
+  } by {
+    powers_add(zeros, places + exponent)
+  }
+
+  Amount { coefficient: rest, exponent: exponent + zeros }
 }

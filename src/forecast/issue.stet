@@ -70,13 +70,28 @@ pub fn Issue.add(edit self, valid: ValidTime, amount: Amount) {
   if valid is :over(period) { @intervals.add(period) }
 }
 
-// Whether the issue gives this number as a reading, or gives these terms and they cover the period.
+// Whether the issue gives this number as a reading, or else gives these terms, which cover the
+// period and add up to the number.
 pub spec fn Issue.supports(self, valid: ValidTime, amount: Amount, terms: [Term]) -> Bool {
   match valid {
     :at(_) => @statement(valid) == :agreed(amount) and terms.size == 0
     :over(period) => covers_exactly(steps_of(terms), period)
+      and adds_up_to(terms, amount)
       and every term in terms { @statement(:over(term.period)) == :agreed(term.amount) }
   }
+}
+
+// Whether the sum is exact, when the terms are written with any count of places that they all fit.
+spec fn adds_up_to(terms: [Term], total: Amount) -> Bool {
+  every places: Int {
+    if places >= 0 and every term in terms { term.amount.fits(places) } {
+      total.fits(places) and total.scaled(places) == terms.sum(term => signed(term, places))
+    }
+  }
+}
+
+spec fn signed(term: Term, places: Int) -> Int {
+  if term.sign == :plus { term.amount.scaled(places) } else { -term.amount.scaled(places) }
 }
 
 pub spec fn Issue.has_disputed_interval(self) -> Bool {
@@ -126,8 +141,12 @@ fn Issue.total(self, period: Period) -> Finding {
 }
 
 fn sum_of(terms: [Term]) -> Amount {
+  claim adds_up_to(terms, result)
+
   var sum = Amount.zero()
-  for term in terms {
+  for at, term in terms {
+    invariant adds_up_to(terms[..at], sum)
+
     sum = match term.sign {
       :plus => sum.plus(term.amount)
       :minus => sum.plus(term.amount.negated())
