@@ -71,62 +71,95 @@ pub fn Intervals.add(edit self, period: Period) {
 // Returns the fewest steps that cover `period`, in order from its start, or none if no steps do.
 pub fn Intervals.cover(self, period: Period) -> List<Step>? {
   claim (result is not none) == @can_cover(period)
-  claim if result is some(steps) { covers_exactly(steps, period) }
+  claim if result is some(steps) {
+    covers_exactly(steps, period) and every step in steps { @has(step.period) }
+  }
 
-  next_stops = try @search(period)
-  var steps = List<Step>(), stop = period.start
-  while stop != period.end {
+  stops = try @search(period)
+  var steps = List<Step>(), at = stops.size - 1
+  while at > 0 {
+    invariant 0 <= at < stops.size
     invariant every step in steps { @has(step.period) }
     invariant every moment: Moment {
       count_at(steps, moment)
-        == (if period.start <= moment { 1 } else { 0 }) - (if stop <= moment { 1 } else { 0 })
+        == (if period.start <= moment { 1 } else { 0 })
+          - (if stops[at].moment <= moment { 1 } else { 0 })
     }
 
-    next = next_stops.get(stop) else panic("the search came to each stop from one nearer the end")
-    steps.push(step_between(stop, next))
-    stop = next
+    decreases at
+
+    next = stops[at].next
+    steps.push(step_between(stops[at].moment, stops[next].moment))
+    at = next
   }
 
   steps
 }
 
-// Searches breadth first from the period's end until it meets the start. Returns, for each moment
-// that it reached, the next stop on a shortest route from there to the end.
-fn Intervals.search(self, period: Period) -> Map<Moment, Moment>? {
+// A moment that a search reached, and the position of the next stop on its way to the period's end.
+data Stop { moment: Moment, next: Size }
+
+// Searches breadth first from the period's end until it meets the start. Returns the stops in the
+// order that they were reached, so the end is first and the start is last.
+fn Intervals.search(self, period: Period) -> List<Stop>? {
   claim if result is none { not @can_cover(period) }
-  claim if result is some(next_stops) {
-    every stop, next in next_stops { @joins(next, stop) }
+  claim if result is some(stops) {
+    @leads_to(stops, period.end) and stops[stops.size - 1].moment == period.start
   }
 
-  var next_stops = Map<Moment, Moment>(), reached: List<Moment> = [period.end], done = 0
-  while done < reached.size {
-    invariant every stop, next in next_stops { reached.has(stop) and @joins(next, stop) }
+  var stops: List<Stop> = [Stop { moment: period.end, next: 0 }], done = 0
+  var reached = Set.of([period.end])
+  while done < stops.size {
+    invariant 0 <= done <= stops.size
+    invariant @leads_to(stops, period.end) and not reached.has(period.start)
+    invariant every moment: Moment { reached.has(moment) == is_among(stops, stops.size, moment) }
 
     // No interval leads out of what's been reached, from a stop that's done.
     invariant every at in 0..done {
       every other: Moment {
-        if @joins(reached[at], other) { reached.has(other) }
+        if @joins(stops[at].moment, other) { reached.has(other) }
       }
     }
 
-    stop = reached[done]
-    others = @other_ends_of(stop)
+    spec here = stops[done].moment
+    others = @other_ends_of(stops[done].moment)
     for seen, other in others {
-      invariant reached.has(period.end) and not reached.has(period.start)
-      invariant every from, next in next_stops { reached.has(from) and @joins(next, from) }
+      invariant done < stops.size and stops[done].moment == here
+      invariant @leads_to(stops, period.end) and not reached.has(period.start)
+      invariant every moment: Moment { reached.has(moment) == is_among(stops, stops.size, moment) }
+      invariant every at in 0..done {
+        every far: Moment {
+          if @joins(stops[at].moment, far) { reached.has(far) }
+        }
+      }
+
       invariant every at in 0..seen { reached.has(others[at]) }
 
-      if other == period.end or next_stops.has(other) { continue }
-      next_stops[other] = stop
-      if other == period.start { return next_stops }
-      reached.push(other)
+      if not reached.add(other) { continue }
+      stops.push(Stop { moment: other, next: done })
+      if other == period.start { return stops }
     }
 
     done += 1
   }
 
-  proof @split_prevents_cover(reached, period)
+  proof @split_prevents_cover(stops.map(stop => stop.moment), period)
   none
+}
+
+// Whether one of the first `count` stops is at this moment.
+spec fn is_among(stops: [Stop], count: Int, moment: Moment) -> Bool {
+  any at in 0..min(count, stops.size) { stops[at].moment == moment }
+}
+
+// Whether the first stop is at `end`, and each other is at a new moment that's joined to its next.
+spec fn Intervals.leads_to(self, stops: [Stop], end: Moment) -> Bool {
+  stops.size > 0
+    and stops[0].moment == end
+    and stops.all_distinct(stop => stop.moment)
+    and every at in 1..stops.size {
+      stops[at].next < at and @joins(stops[stops[at].next].moment, stops[at].moment)
+    }
 }
 
 // Sorting keeps the order in which intervals were added from deciding between equal routes.
