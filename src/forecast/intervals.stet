@@ -3,7 +3,7 @@
 // Think of each interval as a road between its two ends. Going along it forward in time adds it,
 // and going backward subtracts it. Intervals cover a period exactly when they make a route from its
 // start to its end, so one search handles back-to-back intervals, running totals and any mix.
-part proofs/intervals
+part proofs/intervals, proofs/search, proofs/fewest
 
 import ./times { Period }
 
@@ -50,6 +50,15 @@ pub spec fn Intervals.can_cover(self, period: Period) -> Bool {
   }
 }
 
+// Whether no way to cover the period takes fewer intervals than these steps do.
+pub spec fn Intervals.is_fewest(self, steps: [Step], period: Period) -> Bool {
+  every others: List<Step> {
+    if (every step in others { @has(step.period) }) and covers_exactly(others, period) {
+      steps.size <= others.size
+    }
+  }
+}
+
 // Whether any interval starts or ends at this moment.
 pub fn Intervals.has_end_at(self, moment: Moment) -> Bool { @other_ends.has(moment) }
 
@@ -75,10 +84,14 @@ pub fn Intervals.cover(self, period: Period) -> List<Step>? {
     covers_exactly(steps, period) and every step in steps { @has(step.period) }
   }
 
+  claim if result is some(steps) { @is_fewest(steps, period) }
+
   stops = try @search(period)
+  proof @route_is_fewest(stops, period)
   var steps = List<Step>(), at = stops.size - 1
   while at > 0 {
     invariant 0 <= at < stops.size
+    invariant steps + route(stops, at) == route(stops, stops.size - 1)
     invariant every step in steps { @has(step.period) }
     invariant every moment: Moment {
       count_at(steps, moment)
@@ -103,15 +116,14 @@ data Stop { moment: Moment, next: Size }
 // order that they were reached, so the end is first and the start is last.
 fn Intervals.search(self, period: Period) -> List<Stop>? {
   claim if result is none { not @can_cover(period) }
-  claim if result is some(stops) {
-    @leads_to(stops, period.end) and stops[stops.size - 1].moment == period.start
-  }
+  claim if result is some(stops) { @is_search(stops, period) }
 
   var stops: List<Stop> = [Stop { moment: period.end, next: 0 }], done = 0
   var reached = Set.of([period.end])
   while done < stops.size {
     invariant 0 <= done <= stops.size
     invariant @leads_to(stops, period.end) and not reached.has(period.start)
+    invariant @is_in_order(stops)
     invariant every moment: Moment { reached.has(moment) == is_among(stops, stops.size, moment) }
 
     // No interval leads out of what's been reached, from a stop that's done.
@@ -126,6 +138,7 @@ fn Intervals.search(self, period: Period) -> List<Stop>? {
     for seen, other in others {
       invariant done < stops.size and stops[done].moment == here
       invariant @leads_to(stops, period.end) and not reached.has(period.start)
+      invariant @is_in_order(stops)
       invariant every moment: Moment { reached.has(moment) == is_among(stops, stops.size, moment) }
       invariant every at in 0..done {
         every far: Moment {
@@ -147,24 +160,12 @@ fn Intervals.search(self, period: Period) -> List<Stop>? {
   none
 }
 
-// Whether one of the first `count` stops is at this moment.
-spec fn is_among(stops: [Stop], count: Int, moment: Moment) -> Bool {
-  any at in 0..min(count, stops.size) { stops[at].moment == moment }
-}
-
-// Whether the first stop is at `end`, and each other is at a new moment that's joined to its next.
-spec fn Intervals.leads_to(self, stops: [Stop], end: Moment) -> Bool {
-  stops.size > 0
-    and stops[0].moment == end
-    and stops.all_distinct(stop => stop.moment)
-    and every at in 1..stops.size {
-      stops[at].next < at and @joins(stops[stops[at].next].moment, stops[at].moment)
-    }
-}
-
 // Sorting keeps the order in which intervals were added from deciding between equal routes.
 fn Intervals.other_ends_of(self, moment: Moment) -> List<Moment> {
   claim every other: Moment { result.has(other) == @joins(moment, other) }
+  claim every j in 0..result.size {
+    every i in 0..j { result[i] <= result[j] }
+  }
 
   if @other_ends.get(moment) is some(others) { others.sorted() } else { [] }
 }

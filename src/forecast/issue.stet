@@ -71,11 +71,12 @@ pub fn Issue.add(edit self, valid: ValidTime, amount: Amount) {
 }
 
 // Whether the issue gives this number as a reading, or else gives these terms, which cover the
-// period and add up to the number.
+// period in the fewest intervals and add up to the number.
 pub spec fn Issue.supports(self, valid: ValidTime, amount: Amount, terms: [Term]) -> Bool {
   match valid {
     :at(_) => @statement(valid) == :agreed(amount) and terms.size == 0
     :over(period) => covers_exactly(steps_of(terms), period)
+      and @intervals.is_fewest(steps_of(terms), period)
       and adds_up_to(terms, amount)
       and every term in terms { @statement(:over(term.period)) == :agreed(term.amount) }
   }
