@@ -114,6 +114,11 @@ pub fn Index.answer(self, query: Query) -> Answer {
       and issue.supports(query.valid, forecast.amount, forecast.terms)
   }
 
+  // It's a conflict just when that issue disputes a number that the answer needs.
+  claim if result.issued() is some(issued) and @issue(query.series, issued) is some(issue) {
+    (result is :unavailable(:conflict(_))) == issue.disputes(query.valid)
+  }
+
   // No newer issue that was out could have answered.
   claim every issued: Moment {
     if issued <= query.as_of

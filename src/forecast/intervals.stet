@@ -59,6 +59,13 @@ pub spec fn Intervals.is_fewest(self, steps: [Step], period: Period) -> Bool {
   }
 }
 
+// Whether these are the steps that win any tie. `times_alone_choose` shows that just one list does.
+pub spec fn Intervals.is_chosen(self, steps: [Step], period: Period) -> Bool {
+  any stops: List<Stop> {
+    @is_search(stops, period) and steps == route(stops, stops.size - 1)
+  }
+}
+
 // Whether any interval starts or ends at this moment.
 pub fn Intervals.has_end_at(self, moment: Moment) -> Bool { @other_ends.has(moment) }
 
@@ -84,7 +91,7 @@ pub fn Intervals.cover(self, period: Period) -> List<Step>? {
     covers_exactly(steps, period) and every step in steps { @has(step.period) }
   }
 
-  claim if result is some(steps) { @is_fewest(steps, period) }
+  claim if result is some(steps) { @is_fewest(steps, period) and @is_chosen(steps, period) }
 
   stops = try @search(period)
   proof @route_is_fewest(stops, period)

@@ -1,6 +1,6 @@
 // What one issue says about one quantity at one place. Nothing here can see another issue.
 import ./amount { Amount }
-import ./intervals { Intervals, Sign, Step, covers_exactly }
+import ./intervals { Intervals, Sign, Step, covers_exactly, times_alone_choose }
 import ./times { Period, ValidTime }
 
 // What an issue says for a valid time. It's disputed if the issue gave two different numbers.
@@ -95,8 +95,19 @@ spec fn signed(term: Term, places: Int) -> Int {
   if term.sign == :plus { term.amount.scaled(places) } else { -term.amount.scaled(places) }
 }
 
-pub spec fn Issue.has_disputed_interval(self) -> Bool {
-  any period: Period { @statement(:over(period)) == :disputed }
+// Whether the issue gave two numbers for this reading, or for one of the intervals that this
+// period's total is made of.
+pub spec fn Issue.disputes(self, valid: ValidTime) -> Bool {
+  match valid {
+    :at(_) => @statement(valid) == :disputed
+    :over(period) => any steps: List<Step> {
+      @intervals.is_chosen(steps, period)
+        and (every step in steps { @intervals.has(step.period) })
+        and covers_exactly(steps, period)
+        and @intervals.is_fewest(steps, period)
+        and any step in steps { @statement(:over(step.period)) == :disputed }
+    }
+  }
 }
 
 spec fn steps_of(terms: [Term]) -> List<Step> {
@@ -106,8 +117,7 @@ spec fn steps_of(terms: [Term]) -> List<Step> {
 pub fn Issue.find(self, valid: ValidTime) -> Finding {
   claim if result is :found(amount, terms) { @supports(valid, amount, terms) }
   claim (result is not :not_covered) == @covers(valid)
-  claim if valid is :at(_) { (result is :conflict) == (@statement(valid) == :disputed) }
-  claim if valid is :over(_) and result is :conflict { @has_disputed_interval() }
+  claim (result is :conflict) == @disputes(valid)
 
   match valid {
     :at(moment) => @reading(moment)
@@ -126,9 +136,15 @@ fn Issue.reading(self, moment: Moment) -> Finding {
 fn Issue.total(self, period: Period) -> Finding {
   claim if result is :found(amount, terms) { @supports(:over(period), amount, terms) }
   claim (result is not :not_covered) == @covers(:over(period))
-  claim if result is :conflict { @has_disputed_interval() }
+  claim (result is :conflict) == @disputes(:over(period))
 
   steps = @intervals.cover(period) else return :not_covered
+  prove every other: List<Step> {
+    if @intervals.is_chosen(other, period) { other == steps }
+  } by {
+    times_alone_choose(@intervals, other, @intervals, steps, period)
+  }
+
   var terms = List<Term>()
   for at, step in steps {
     invariant steps_of(terms) == steps[..at]

@@ -45,3 +45,80 @@ spec fn route(stops: [Stop], at: Int) -> [Step] {
   if next >= at or stops[next].moment == stops[at].moment { return [] }
   [step_between(stops[at].moment, stops[next].moment)] + route(stops, next)
 }
+
+// The same intervals give the same steps, in whatever order they were added.
+pub proof fn times_alone_choose(
+  a: Intervals,
+  in_a: [Step],
+  b: Intervals,
+  in_b: [Step],
+  period: Period,
+) {
+  require every interval: Period { a.has(interval) == b.has(interval) }
+  require a.is_chosen(in_a, period), b.is_chosen(in_b, period)
+  claim in_a == in_b
+
+  prove every from: Moment {
+    every to: Moment { from == to or a.joins(from, to) == b.joins(from, to) }
+  } by {
+    if from < to {
+      prove a.has(Period { start: from, end: to }) == b.has(Period { start: from, end: to })
+    }
+
+    if to < from {
+      prove a.has(Period { start: to, end: from }) == b.has(Period { start: to, end: from })
+    }
+  }
+
+  prove every first: List<Stop> {
+    every second: List<Stop> {
+      if a.is_search(first, period) and b.is_search(second, period) {
+        route(first, first.size - 1) == route(second, second.size - 1)
+      }
+    }
+  } by {
+    searches_agree(a, first, b, second, period, min(first.size, second.size))
+    prove first.size == second.size
+    routes_agree(first, second, first.size - 1)
+  }
+}
+
+proof fn searches_agree(
+  a: Intervals,
+  first: [Stop],
+  b: Intervals,
+  second: [Stop],
+  period: Period,
+  count: Int,
+) {
+  require every from: Moment {
+    every to: Moment { from == to or a.joins(from, to) == b.joins(from, to) }
+  }
+
+  require a.is_search(first, period), b.is_search(second, period)
+  require 1 <= count <= min(first.size, second.size)
+  decreases count
+  claim every at in 0..count { first[at].moment == second[at].moment }
+  claim every at in 1..count { first[at].next == second[at].next }
+
+  if count > 1 {
+    last = count - 1
+    searches_agree(a, first, b, second, period, last)
+    prove not is_among(first, last, second[last].moment)
+      and not is_among(second, last, first[last].moment)
+    prove a.joins(first[second[last].next].moment, second[last].moment)
+    prove b.joins(second[first[last].next].moment, first[last].moment)
+  }
+}
+
+proof fn routes_agree(first: [Stop], second: [Stop], from: Int) {
+  require first.size == second.size
+  require every at in 0..first.size { first[at].moment == second[at].moment }
+  require every at in 1..first.size { first[at].next == second[at].next }
+  decreases from
+  claim route(first, from) == route(second, from)
+
+  if 0 < from < first.size and first[from].next < from {
+    routes_agree(first, second, first[from].next)
+  }
+}
