@@ -106,7 +106,7 @@ pub Amount is Shown {
 }
 
 // Returns how many times 10^exponent goes into this.
-fn Amount.in_units_of(self, exponent: Int) -> big.Integer {
+internal fn Amount.in_units_of(self, exponent: Int) -> big.Integer {
   require exponent <= @exponent
   claim result.value() == @coefficient.value() * big.power(10, @exponent - exponent)
 
@@ -117,7 +117,7 @@ fn Amount.in_units_of(self, exponent: Int) -> big.Integer {
 fn power_of_ten(exponent: Size) -> big.Integer { big.Integer.from_int(10).pow(exponent) }
 
 // Moves the coefficient's trailing zeros into the exponent, so that a number has only one form.
-fn shortest(take coefficient: big.Integer, exponent: Int) -> Amount {
+internal fn shortest(take coefficient: big.Integer, exponent: Int) -> Amount {
   claim every places: Int {
     if places >= 0 and places + exponent >= 0 {
       result.fits(places)

@@ -5,7 +5,7 @@ pub module
 part proofs/no_hindsight
 
 import sorted { SortedMap }
-import ./amount { Amount }
+import ./amount { Amount, shortest }
 import ./intervals
 import ./issue as issues { Finding, Issue }
 import ./times { ValidTime }
@@ -54,6 +54,11 @@ type History { issues: Map<Moment, Issue>, first_issued: Moment?, mentions: Ment
       if issue.mentions(moment) { @mentions.has(moment, issued) }
     }
   }
+  claim every moment: Moment {
+    every issued: Moment {
+      if @mentions.has(moment, issued) { @issues.has(issued) }
+    }
+  }
 
 // For each moment, the issues that have a reading at it, or an interval that starts or ends at it.
 // No other issue can answer a query whose valid time starts then.
@@ -77,6 +82,8 @@ fn Index.issue(self, series: Series, issued: Moment) -> read Issue? {
 
 // Adds a value. Values may come in any order, and more than once.
 pub fn Index.add(edit self, value: Value) {
+  claim terminates
+
   // The value goes into its own issue, and no other issue changes.
   claim identical(
     @issue(value.series, value.issued),
@@ -101,6 +108,12 @@ fn with_value(before: read Issue?, value: Value) -> Issue? {
 
 // Answers from the newest issue that was out at `query.as_of` and covers `query.valid`.
 pub fn Index.answer(self, query: Query) -> Answer {
+  claim terminates
+
+  // The exceptions are in big-number arithmetic. Its exponents only overflow for a number with
+  // some 2^56 digits, and `big` recurses by halving a number.
+  claim never panics except [Amount.in_units_of, shortest, "deep recursion"]
+
   // The answer is what one issue says, and that issue was out.
   claim if result.issued() is some(issued) {
     issued <= query.as_of
@@ -145,7 +158,7 @@ pub fn Index.answer(self, query: Query) -> Answer {
 
   candidates = history.mentions.by_moment.get(valid.start()) else return :unavailable(:not_covered)
   for entry in candidates.iter().at_most(as_of).descending() {
-    invariant every left in _rest.entries() { left.key <= as_of }
+    invariant every left in _rest.entries() { left.key <= as_of and history.issues.has(left.key) }
     invariant every time, other in history.issues {
       if time <= as_of and other.covers(valid) { _rest.entries().any(left => left.key == time) }
     }
@@ -187,10 +200,9 @@ spec fn Mentions.has(self, moment: Moment, issued: Moment) -> Bool {
 }
 
 fn Mentions.add(edit self, moment: Moment, issued: Moment) {
-  claim @has(moment, issued)
   claim every other: Moment {
     every time: Moment {
-      if (old self).has(other, time) { @has(other, time) }
+      @has(other, time) == ((other == moment and time == issued) or (old self).has(other, time))
     }
   }
 

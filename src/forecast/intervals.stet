@@ -129,6 +129,8 @@ fn Intervals.search(self, period: Period) -> List<Stop>? {
   var reached = Set.of([period.end])
   while done < stops.size {
     invariant 0 <= done <= stops.size
+    invariant stops.size <= @other_ends.size + 1
+    decreases @other_ends.size + 1 - done
     invariant @leads_to(stops, period.end) and not reached.has(period.start)
     invariant @is_in_order(stops)
     invariant every moment: Moment { reached.has(moment) == is_among(stops, stops.size, moment) }
@@ -160,6 +162,7 @@ fn Intervals.search(self, period: Period) -> List<Stop>? {
       if other == period.start { return stops }
     }
 
+    proof @stops_are_few(stops, period.end)
     done += 1
   }
 

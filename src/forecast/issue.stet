@@ -43,6 +43,7 @@ pub spec fn Issue.mentions(self, moment: Moment) -> Bool {
 }
 
 pub fn Issue.add(edit self, valid: ValidTime, amount: Amount) {
+  claim never panics
   claim match (old self).statement(valid) {
     none => @statement(valid) == :agreed(amount)
     some(:agreed(earlier)) if earlier == amount => @statement(valid) == :agreed(amount)
@@ -149,6 +150,8 @@ fn Issue.total(self, period: Period) -> Finding {
   for at, step in steps {
     invariant steps_of(terms) == steps[..at]
 
+    prove @intervals.has(step.period)
+    prove @statements.has(:over(step.period))
     statement = @statement(:over(step.period)) else panic("each interval has a statement")
     :agreed(amount) = statement else return :conflict
     terms.push(Term { sign: step.sign, period: step.period, amount })

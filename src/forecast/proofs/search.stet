@@ -122,3 +122,13 @@ proof fn routes_agree(first: [Stop], second: [Stop], from: Int) {
     routes_agree(first, second, first[from].next)
   }
 }
+
+// A search ends because each stop after the first is a different end of an interval.
+proof fn Intervals.stops_are_few(self, stops: [Stop], end: Moment) {
+  require @leads_to(stops, end)
+  claim stops.size <= @other_ends.size + 1
+
+  prove every at in 1..stops.size { @joins(stops[at].moment, stops[stops[at].next].moment) }
+
+  pigeonhole(stops[1..], stop => stop.moment, @other_ends.keys())
+}
