@@ -12,6 +12,10 @@ import big
 // The number `coefficient * 10^exponent`. A number has only one form, so `==` compares values.
 pub type Amount { coefficient: big.Integer, exponent: Int }
   claim if @coefficient.value() == 0 { @exponent == 0 } else { @coefficient.value() % 10 != 0 }
+  claim @fits(most_places)
+
+// No text is long enough to have this many decimal places, and a sum has no more than its terms.
+pub const most_places = 1 << 57
 
 // Whether this many decimal places are enough to write the number.
 pub spec fn Amount.fits(self, places: Int) -> Bool { places >= 0 and places + @exponent >= 0 }
@@ -118,6 +122,7 @@ fn power_of_ten(exponent: Size) -> big.Integer { big.Integer.from_int(10).pow(ex
 
 // Moves the coefficient's trailing zeros into the exponent, so that a number has only one form.
 internal fn shortest(take coefficient: big.Integer, exponent: Int) -> Amount {
+  proved require exponent >= -most_places
   claim every places: Int {
     if places >= 0 and places + exponent >= 0 {
       result.fits(places)

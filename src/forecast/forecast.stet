@@ -2,7 +2,7 @@
 
 pub module
 
-part proofs/no_hindsight
+part proofs/no_hindsight, proofs/any_order
 
 import sorted { SortedMap }
 import ./amount { Amount, shortest }

@@ -1,5 +1,7 @@
 // What one issue says about one quantity at one place. Nothing here can see another issue.
-import ./amount { Amount }
+part proofs/issue
+
+import ./amount { Amount, most_places }
 import ./intervals { Intervals, Sign, Step, covers_exactly, times_alone_choose }
 import ./times { Period, ValidTime }
 
@@ -78,6 +80,7 @@ pub spec fn Issue.supports(self, valid: ValidTime, amount: Amount, terms: [Term]
     :at(_) => @statement(valid) == :agreed(amount) and terms.size == 0
     :over(period) => covers_exactly(steps_of(terms), period)
       and @intervals.is_fewest(steps_of(terms), period)
+      and @intervals.is_chosen(steps_of(terms), period)
       and adds_up_to(terms, amount)
       and every term in terms { @statement(:over(term.period)) == :agreed(term.amount) }
   }
