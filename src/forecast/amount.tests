@@ -42,3 +42,27 @@ test "arithmetic and printing agree with std's decimals" (a: i32, b: i32, shift:
 test "any text is refused, or reads back from what it prints" (text: Text) {
   if Amount.parse(text) is some(read) { expect Amount.parse("{read}") == read }
 }
+
+type Digit = u8 where it <= 9
+type Exponent = Int where -999 <= it <= 999
+
+fn spelled(digits: [Digit]) -> Text { digits.map(digit => "{digit}").join("") }
+
+// Writes `digits` with a point after the first `point` of them, by moving text and nothing else.
+fn with_point(digits: Str, point: Int) -> Text {
+  padded = "0".repeat(max(-point, 0)) + digits + "0".repeat(max(point - digits.size, 0))
+  whole = padded.first_bytes(max(point, 0))
+  fraction = padded.last_bytes(padded.size - whole.size)
+  text = "{whole}.{fraction}".trim_chars("0").trim_suffix(".")
+  if text.is_empty() or text.starts_with(".") { "0{text}" } else { text }
+}
+
+test "a drawn number keeps every digit" (whole: [Digit], fraction: [Digit], exponent: Exponent) {
+  // Repeating the digits takes most numbers past what a machine word holds.
+  before = spelled(whole).repeat(each(1, 9))
+  after = spelled(fraction).repeat(each(1, 9))
+  expected = with_point(before + after, before.size + exponent)
+  expect "{amount("0{before}.{after}e{exponent}")}" == expected
+  expect "{amount("-0{before}.{after}E{exponent}")}"
+    == if expected == "0" { "0" } else { "-{expected}" }
+}
