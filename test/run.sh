@@ -43,3 +43,10 @@ echo '-1.5 (issued 2027-01-05T06:00:00Z)' | diff - out
 
 expect_exit 0 "$PROGRAM" --help
 expect_text out usage
+
+# A number may have any count of digits. These zeros once took a division each, and minutes in all.
+head -n 1 forecasts.csv > long.csv
+printf 'Tromsø,temperature_c,2027-01-04T06:00:00Z,2027-01-07T12:00:00Z,1.5%01000000d\n' 0 >> long.csv
+expect_exit 0 timeout 30 "$PROGRAM" ask long.csv --place Tromsø --quantity temperature_c \
+  --valid 2027-01-07T12:00:00Z --as-of 2027-01-04T09:00:00Z
+echo '1.5 (issued 2027-01-04T06:00:00Z)' | diff - out

@@ -135,6 +135,22 @@ internal fn shortest(take coefficient: big.Integer, exponent: Int) -> Amount {
   spec whole = coefficient.value()
   ten = big.Integer.from_int(10)
   var rest = coefficient, zeros = 0
+
+  // A long run of zeros goes in a few large steps, since one division for each takes quadratic
+  // time. A number has no more zeros at its end than it has in binary.
+  var step = rest.magnitude.trailing_zeros() else panic("only zero has no lowest bit")
+  while step > 16 {
+    invariant zeros >= 0 and rest.value() != 0 and rest.value() * big.power(10, zeros) == whole
+
+    if rest.div_rem_truncated(power_of_ten(step)) is some(parts) and parts.remainder.is_zero() {
+      proof powers_add(step, zeros)
+      rest = parts.quotient
+      zeros += step
+    }
+
+    step /= 2
+  }
+
   while rest.div_rem_truncated(ten) is some(parts) and parts.remainder.is_zero() {
     invariant zeros >= 0 and rest.value() != 0 and rest.value() * big.power(10, zeros) == whole
     decreases rest.magnitude.value()

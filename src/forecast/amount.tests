@@ -66,3 +66,10 @@ test "a drawn number keeps every digit" (whole: [Digit], fraction: [Digit], expo
   expect "{amount("-0{before}.{after}E{exponent}")}"
     == if expected == "0" { "0" } else { "-{expected}" }
 }
+
+test "a long run of zeros is dropped, and nothing before it" {
+  zeros = each(15, 16, 17, 18, 33, 64, 999)
+  digits = each("7", "-1025", "{big.Integer.from_int(2).pow(200)}")
+  expect amount(digits + "0".repeat(zeros)) == amount("{digits}e{zeros}")
+  expect "{amount(digits + "0".repeat(zeros))}" == digits + "0".repeat(zeros)
+}
