@@ -1,3 +1,4 @@
+import random
 import ./times { Period }
 
 // These tests count time in hours.
@@ -115,4 +116,67 @@ test "a conflict only spoils the totals that use it" {
 
 test "a difference below zero is reported as it is" {
   expect is_found(index_of([(0, over(0, 6), 5), (0, over(0, 12), 4)]).ask(over(6, 12), 0), -1, 0)
+}
+
+// Returns the fewest intervals between each two hours, by Floyd and Warshall's method. It's `hours`
+// if they aren't joined.
+fn distances(spans: [(Int, Int)], hours: Int) -> List<List<Int>> {
+  var between = List.filled(hours, List.filled(hours, hours))
+  for (start, end) in spans {
+    between[start][end] = 1
+    between[end][start] = 1
+  }
+
+  for via in 0..hours {
+    for a in 0..hours {
+      for b in 0..hours {
+        between[a][b] = min(between[a][b], between[a][via] + between[via][b])
+      }
+    }
+  }
+
+  between
+}
+
+// These issues are too large for model.tests. Their intervals all measure the same hourly rain, so
+// a total has one right number, however it's covered.
+test "a wide issue gives the true total in the fewest intervals, in any order" (seed: u32) {
+  hours = 16
+  var rng = random.new(u64(seed)), spans = List<(Int, Int)>()
+  rain = List.filled_by(hours, _ => rng.below(2000) - 1000)
+  for _ in 0..8 + rng.below(24) {
+    (a, b) = (rng.below(hours), rng.below(hours))
+    if a != b { spans.push((min(a, b), max(a, b))) }
+  }
+
+  rows = spans.map(((start, end)) => (0, over(start, end), rain[start..end].sum()))
+  var mixed = rows + rows
+  rng.shuffle(edit mixed)
+  (index, disturbed, fewest) = (index_of(rows), index_of(mixed), distances(spans, hours))
+  for end in 1..hours {
+    for start in 0..end {
+      answer = index.ask(over(start, end), 0)
+      expect answer == disturbed.ask(over(start, end), 0)
+      if fewest[start][end] == hours {
+        expect answer == :unavailable(:not_covered)
+      } else {
+        expect is_found(answer, rain[start..end].sum(), issued: 0)
+        expect answer is :found(found) and found.terms.size == fewest[start][end]
+      }
+    }
+  }
+}
+
+test "a year's total is built from its hours, unless one is missing" {
+  var rows = List.filled_by(8760, n => (0, over(n, n + 1), 2))
+  expect is_found(index_of(rows).ask(over(0, 8760), 0), 17_520, issued: 0)
+  _ = rows.remove(4000)
+  expect index_of(rows).ask(over(0, 8760), 0) == :unavailable(:not_covered)
+}
+
+test "a disputed interval isn't gone around, and is harmless off the shortest way" {
+  halves = [(0, over(0, 6), 1), (0, over(6, 12), 2), (0, over(0, 12), 3)]
+  expect index_of(halves + [(0, over(0, 12), 4)]).ask(over(0, 12), 0)
+    == :unavailable(:conflict(hour(0)))
+  expect is_found(index_of(halves + [(0, over(0, 6), 4)]).ask(over(0, 12), 0), 3, issued: 0)
 }
