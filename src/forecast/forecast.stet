@@ -149,6 +149,11 @@ pub fn Index.answer(self, query: Query) -> Answer {
   first = history.first_issued else return :unavailable(:nothing_issued)
   if as_of < first { return :unavailable(:nothing_issued) }
 
+  // The claims speak of the index, and the steps below of this history.
+  prove every issued: Moment {
+    identical(@issue(series, issued), history.issues.get(issued))
+  }
+
   prove @issue(series, first) is not none
   prove every time, other in history.issues {
     if other.covers(valid) { history.mentions.has(valid.start(), time) }
@@ -163,11 +168,19 @@ pub fn Index.answer(self, query: Query) -> Answer {
       if time <= as_of and other.covers(valid) { _rest.entries().any(left => left.key == time) }
     }
 
+    // This issue was out, and no newer one that was out can answer.
+    prove entry.key <= as_of
+    prove every time, other in history.issues {
+      if time <= as_of and other.covers(valid) { time <= entry.key }
+    }
+
     issue = history.issues.get(entry.key) else panic("only issues that were added are mentioned")
     finding = issue.find(valid)
     if finding is not :not_covered { return answer_of(entry.key, finding) }
   }
 
+  // Every issue that was out has been ruled out.
+  prove every time, other in history.issues { as_of < time or not other.covers(valid) }
   :unavailable(:not_covered)
 }
 

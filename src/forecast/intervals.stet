@@ -97,7 +97,6 @@ pub fn Intervals.cover(self, period: Period) -> List<Step>? {
   proof @route_is_fewest(stops, period)
   var steps = List<Step>(), at = stops.size - 1
   while at > 0 {
-    invariant 0 <= at < stops.size
     invariant steps + route(stops, at) == route(stops, stops.size - 1)
     invariant every step in steps { @has(step.period) }
     invariant every moment: Moment {
@@ -128,8 +127,6 @@ fn Intervals.search(self, period: Period) -> List<Stop>? {
   var stops: List<Stop> = [Stop { moment: period.end, next: 0 }], done = 0
   var reached = Set.of([period.end])
   while done < stops.size {
-    invariant 0 <= done <= stops.size
-    invariant stops.size <= @other_ends.size + 1
     decreases @other_ends.size + 1 - done
     invariant @leads_to(stops, period.end) and not reached.has(period.start)
     invariant @is_in_order(stops)

@@ -153,8 +153,6 @@ fn Issue.total(self, period: Period) -> Finding {
   for at, step in steps {
     invariant steps_of(terms) == steps[..at]
 
-    prove @intervals.has(step.period)
-    prove @statements.has(:over(step.period))
     statement = @statement(:over(step.period)) else panic("each interval has a statement")
     :agreed(amount) = statement else return :conflict
     terms.push(Term { sign: step.sign, period: step.period, amount })

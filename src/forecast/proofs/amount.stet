@@ -24,11 +24,6 @@ proof fn same_form(low: Amount, high: Amount, places: Int) {
   spec gap = high.exponent - low.exponent
   powers_add(gap, places + low.exponent)
   prove low.coefficient.value() == high.coefficient.value() * big.power(10, gap)
-  prove if gap > 0 {
-    low.coefficient.value() == 10 * (high.coefficient.value() * big.power(10, gap - 1))
-  }
-
-  prove gap == 0
   low.coefficient.equals_by_value(high.coefficient)
 }
 

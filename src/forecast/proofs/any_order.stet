@@ -115,7 +115,6 @@ proof fn issues_agree(
   claim agree_on(a, b, series, issued, valid)
 
   if a.issue(series, issued) is some(in_a) and b.issue(series, issued) is some(in_b) {
-    prove in_a.says_the_same(in_b)
     in_a.covers_alike(in_b, valid)
   }
 }

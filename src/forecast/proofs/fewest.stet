@@ -33,10 +33,10 @@ proof fn Intervals.cover_keeps_up(self, stops: [Stop], at: Int, cover: [Step], p
     next = stops[at].next
     @cover_keeps_up(stops, next, cover, period)
     cover_leaves(stops, at, cover, period)
+
+    // The search would have taken an interval that left from an earlier stop than `next`.
     prove every step in cover {
-      if leaves(step, stops, at) { touches(step, stops, at) and not touches(step, stops, next) }
-    } by {
-      @leaves_late(stops, at, step)
+      if leaves(step, stops, at) { not touches(step, stops, next) }
     }
 
     count_grows(cover, stops, next, at)
@@ -54,16 +54,7 @@ proof fn cover_leaves(stops: [Stop], count: Int, cover: [Step], period: Period) 
   claim any step in cover { leaves(step, stops, count) }
 
   spec side = stops[..count].map(stop => stop.moment)
-  prove every moment: Moment { side.has(moment) == is_among(stops, count, moment) }
   cover_crosses_as_period(cover, period, side)
-}
-
-proof fn Intervals.leaves_late(self, stops: [Stop], at: Int, step: Step) {
-  require @is_in_order(stops), 0 < at < stops.size, stops[at].next < at
-  require @has(step.period), leaves(step, stops, at)
-  claim not touches(step, stops, stops[at].next)
-
-  prove @joins(step.period.end, step.period.start)
 }
 
 proof fn count_grows(cover: [Step], stops: [Stop], fewer: Int, more: Int) {

@@ -10,7 +10,6 @@ pub proof fn Issue.covers_alike(self, other: Issue, valid: ValidTime) {
   claim @covers(valid) == other.covers(valid)
 
   @has_same_intervals(other)
-  prove @statement(valid) == other.statement(valid)
 }
 
 // What one of two such issues supports, the other doesn't dispute or give another answer for.
@@ -48,10 +47,7 @@ pub proof fn Issue.finds_alike(
       }
     } by {
       prove steps_of(its_terms) == steps_of(terms)
-      prove every at in 0..terms.size { its_terms[at] == terms[at] } by {
-        prove steps_of(its_terms)[at] == steps_of(terms)[at]
-        prove @statement(:over(terms[at].period)) == other.statement(:over(terms[at].period))
-      }
+      prove every at in 0..terms.size { its_terms[at] == terms[at] }
 
       prove its_terms == terms
       amount.equals_by_value(its_amount, most_places)
@@ -61,7 +57,5 @@ pub proof fn Issue.finds_alike(
 
 proof fn Issue.has_same_intervals(self, other: Issue) {
   require @says_the_same(other)
-  claim every period: Period { @intervals.has(period) == other.intervals.has(period) } by {
-    prove @statement(:over(period)) == other.statement(:over(period))
-  }
+  claim every period: Period { @intervals.has(period) == other.intervals.has(period) }
 }

@@ -58,18 +58,6 @@ pub proof fn times_alone_choose(
   require a.is_chosen(in_a, period), b.is_chosen(in_b, period)
   claim in_a == in_b
 
-  prove every from: Moment {
-    every to: Moment { from == to or a.joins(from, to) == b.joins(from, to) }
-  } by {
-    if from < to {
-      prove a.has(Period { start: from, end: to }) == b.has(Period { start: from, end: to })
-    }
-
-    if to < from {
-      prove a.has(Period { start: to, end: from }) == b.has(Period { start: to, end: from })
-    }
-  }
-
   prove every first: List<Stop> {
     every second: List<Stop> {
       if a.is_search(first, period) and b.is_search(second, period) {
@@ -78,6 +66,8 @@ pub proof fn times_alone_choose(
     }
   } by {
     searches_agree(a, first, b, second, period, min(first.size, second.size))
+
+    // Both stop at the period's start, which neither reaches twice.
     prove first.size == second.size
     routes_agree(first, second, first.size - 1)
   }
@@ -127,8 +117,6 @@ proof fn routes_agree(first: [Stop], second: [Stop], from: Int) {
 proof fn Intervals.stops_are_few(self, stops: [Stop], end: Moment) {
   require @leads_to(stops, end)
   claim stops.size <= @other_ends.size + 1
-
-  prove every at in 1..stops.size { @joins(stops[at].moment, stops[stops[at].next].moment) }
 
   pigeonhole(stops[1..], stop => stop.moment, @other_ends.keys())
 }
