@@ -26,6 +26,28 @@ test "columns are found by name, as a spreadsheet saves them" {
   expect values_in(text) == [expected]
 }
 
+test "the rows after a blank one are still read" {
+  row = "Oslo,rain,{monday},{thursday},4\n"
+  expect values_in("{header}{row}{each(",,,,", "")}\n{row}").size == 2
+
+  query = "Oslo,rain,{thursday},{monday}\n"
+  expect read_queries("place,quantity,valid,as_of\n{query}{each(",,,", "")}\n{query}").size == 2
+}
+
+// Tidying a name would merge two places or quantities, and then a total could mix them.
+test "a name is kept exactly, unless it's blank" {
+  name = each("oslo", "OSLO", " Oslo", "Oslo ", "Tromsø")
+  expect values_in("{header}{name},{name},{monday},{thursday},4")[0].series
+    == Series { place: name, quantity: name }
+  expect problem_in("{header}{name}, ,{monday},{thursday},4") == "line 2: quantity: can't be blank"
+}
+
+test "a second issue time, or a decimal comma, isn't guessed at" {
+  expect problem_in("issued,{header}") == "line 1: two columns have the same name"
+  expect problem_in("{header}Oslo,rain,{monday},{thursday},4,5")
+    == "line 2: a row has a different number of cells than the header"
+}
+
 test "a file needs its header, even if it has no rows" {
   expect values_in(header).is_empty()
   expect problem_in("") == "line 1: the header has no column named place"
