@@ -82,20 +82,39 @@ The module `tables` reads and writes the CSV files, and `Amount.to_float` gives 
 
 ## What's proved, and what's tested
 
-These are proved of the index, for every call that returns:
-- Whatever is loaded, in whatever order, an answer is the same as if the values issued after its
-  moment had been left out. That includes the reason for an unavailable one.
-- An answer comes from the issue that it names, for the place and quantity asked. No newer issue
-  that was out could have answered.
+The proofs rely on the claims of Stet's own libraries, and on memory not running out.
+
+**Proved of the index,** for any values and any query:
+- Whatever is loaded, an answer is the same as if the values issued after its moment had been left
+  out. That includes the reason for an unavailable one.
+- The order of loading, and loading a value twice, never change an answer or its terms.
+- An answer comes from the issue that it names, for the place and quantity asked, and that issue
+  holds just the values that were added to it. No newer issue that was out could have answered.
 - An instant's value is a reading that the issue gave for that very instant, never an accumulation.
 - A total's terms are accumulations from that one issue. Together they count each moment of the
-  period once, and no other moment. Adding up their numbers is only tested.
-- An answer is only unavailable if no issue that was out has the reading, or any way to add and
-  subtract intervals to get the period, or if the newest that does contradicts itself.
+  period once, and no other moment, and no fewer of its intervals could. The total is their exact
+  sum. If several ways tie, their times alone decide.
+- An answer is a conflict just when that issue gave two different numbers for the reading, or for
+  one of the intervals chosen for the total. Equal numbers, such as 1.5 and 1.50, never conflict.
+- Otherwise an answer is only unavailable if no issue that was out has the reading, or any way to
+  add and subtract intervals to get the period.
+- Adding a value and answering a query always end, though the proof doesn't say how soon.
+- Answering can't panic, except inside the decimal arithmetic. There, an exponent's overflow is
+  checked at run time, and it isn't proved that very long numbers fit the stack. Putting a value in
+  its issue can't panic either, but the rest of `add` is only tested for that.
 
-These are only tested: decimal arithmetic, that a total uses the fewest intervals, that it's only a
-conflict if it uses a disputed one, that repeats and the order of loading don't matter, that calls
-end without a panic, reading and writing times and CSV, and the command. The tests compare the index
-with a brute-force model, and run the built command on the ten-year archive.
+**Proved of times:** an RFC 3339 time in the years 0 to 9999 is read as exactly the moment that it
+means, whatever its offset, unless it's a leap second or finer than a microsecond. Those, and any
+other text, are refused without a panic. A period is never read as an instant, and if it's accepted,
+both of its ends are exact.
+
+**Only tested** is all that lies between a file and the index, and between an answer and the output:
+reading and writing CSV, which cell goes in which field, reading and printing numbers, `to_float`,
+accepting every valid period, printing times, and the command. So it's proved of the index that
+later issues and the order of loading change nothing, but only tested of the command.
+
+The tests run both commands on drawn files, whose issues are microseconds apart and spelled in any
+time zone. They compare the index with a brute-force model, and times with a calendar of their own.
+Scripts run the built command on the ten-year archive, a full disk and a closed pipe.
 
 NOTES.md has the open questions about the spec, and the smaller rules.
