@@ -20,6 +20,8 @@ COMMANDS = [
     (f"{ASK} snow", 1),
     ("replay short.csv forecasts.csv", 0),
     ("replay long.csv forecasts.csv", 0),
+    ("--help", 0),
+    ("ask --help", 0),
 ]
 
 
