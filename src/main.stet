@@ -33,6 +33,9 @@ Question is cli.Cli {
 type BadInput { message: Text }
 
 fn main() -> u8 {
+  // A print can't report that it was lost, so all output goes through `finish`.
+  claim Console.print never called and Console.line never called
+
   command = cli.read<Command>("forecasts") catch e { return cli.report(e) }
   match command {
     :ask(files, question) => ask(files, question)
