@@ -27,8 +27,8 @@ Build it with `stet build`, which writes tmp/main.
     Oslo,temperature_c,2027-01-07T12:00:00Z,2027-01-03T09:00:00Z,nothing_issued,,
 
 Both take any number of forecast files. An issue counts from the very moment that it's issued. The
-exit code is 1 if `ask`'s answer is unavailable, 2 for a bad option or file, and 3 if the answers
-can't be written. If their reader has gone, as after `| head`, the command ends quietly by SIGPIPE.
+exit code is 1 if `ask`'s answer is unavailable, 2 for a bad option or file, and 3 if the output
+can't be written. If its reader has gone, as after `| head`, the command ends quietly by SIGPIPE.
 An unavailable answer in `replay` is just a row, with one of these statuses:
 
 | Status | By the query's moment |
