@@ -89,6 +89,16 @@ test "a bad option or file is refused with no answer" with scenarios {
   })
 }
 
+// Taking the last would answer a query about Monday from Tuesday's issues.
+test "an option that's given twice is refused" with scenarios {
+  (option, value) =
+    each(("--as-of", noon), ("--valid", thursday), ("--place", "Bergen"), ("--quantity", "rain_mm"))
+  with_tool(() => {
+    expect run_ask("temperature_c", noon, monday, "f.csv {option} {value}")
+      == refused("{option} was given twice (see --help)")
+  })
+}
+
 test "replay answers each query at its own moment" with scenarios {
   with_tool(() => {
     write_file("q.csv", example_queries)
