@@ -36,3 +36,4 @@
   an issue across a query's moment.
 - A number may have any count of digits, but its exponent is from -999 to 999.
 - Blank lines, and rows whose cells are all empty, are skipped. Spaces in a cell aren't trimmed.
+- An option that's given twice is refused, even with the same value.

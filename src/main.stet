@@ -36,7 +36,7 @@ fn main() -> u8 {
   // A print can't report that it was lost, so all output goes through `finish`.
   claim Console.print never called and Console.line never called
 
-  command = cli.read<Command>("forecasts", prints_help: false) catch e {
+  command = cli.read<Command>("forecasts", reject_repeats: true, prints_help: false) catch e {
     if e.reason is not :help { return cli.report(e) }
     return finish(e.help.map(line => "{line}\n").join(""), exit_code: 0)
   }
