@@ -99,6 +99,13 @@ test "an option that's given twice is refused" with scenarios {
   })
 }
 
+test "a blank name, as from an unset shell variable, is a bad option" with scenarios {
+  with_tool(() => {
+    expect run_command("ask f.csv --place= --quantity rain_mm --valid {noon} --as-of {noon}")
+      == refused("--place: can't be blank (see --help)")
+  })
+}
+
 test "replay answers each query at its own moment" with scenarios {
   with_tool(() => {
     write_file("q.csv", example_queries)
