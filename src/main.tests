@@ -1,5 +1,6 @@
 // These tests run the real main on a simulated machine.
 import random
+import shlex
 import time
 import server/scenarios { CommandResult, run_command, write_file }
 
@@ -138,6 +139,27 @@ test "replay prints nothing if any query is invalid" with scenarios {
     )
     expect run_command("replay f.csv q.csv")
       == refused("f.csv: line 1: the header has no column named as_of")
+  })
+}
+
+// The two commands read a query separately, one from options and the other from cells.
+test "ask and replay agree on whether a query is found, unavailable or bad" with scenarios {
+  var query: List<Text> = ["Oslo", "temperature_c", noon, monday]
+  query[each(0..4)] = each("", " ", "\t", "Oslo ", "rain_mm", "2027-01-07", noon, thursday)
+  [place, quantity, valid, as_of] = query else panic("a query has four fields")
+  options = ["--place", place, "--quantity", quantity, "--valid", valid, "--as-of", as_of]
+  with_tool(() => {
+    write_file("q.csv", "place,quantity,valid,as_of\n{query.join(",")}\n")
+    replayed = run_command("replay q.csv f.csv")
+    expected = if replayed.exit_code == 2 {
+      2
+    } else if replayed.stdout.contains(",found,") {
+      0
+    } else {
+      1
+    }
+
+    expect run_command("ask f.csv {shlex.join(options)}").exit_code == expected
   })
 }
 
