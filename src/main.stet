@@ -12,10 +12,11 @@ type Command =
   | replay(queries: cli.File, forecasts: Files)  // answer a CSV file of queries, as CSV
 
 type Files = List<cli.File> where it.size > 0
+type Name = Text where not it.is_blank(), "can't be blank"
 
 data Question {
-  place: Text,
-  quantity: Text,
+  place: Name,
+  quantity: Name,
   valid: Text,  // an instant, or START/END for a total
   as_of: Text,  // ignore everything that was issued after this time
 }
