@@ -34,6 +34,16 @@ test "the rows after a blank one are still read" {
   expect read_queries("place,quantity,valid,as_of\n{query}{each(",,,", "")}\n{query}").size == 2
 }
 
+test "a row of empty cells is skipped above the header too, and whatever its width" {
+  row = "Oslo,rain,{monday},{thursday},4\n"
+  expect values_in(each(",,,,\n{header}{row}", "{header},,\n{row}")) == values_in(header + row)
+}
+
+test "columns that are ignored may share a name" {
+  row = "Oslo,rain,{monday},{thursday},4\n"
+  expect values_in("flag,flag,{header}a,b,{row}") == values_in(header + row)
+}
+
 // Tidying a name would merge two places or quantities, and then a total could mix them.
 test "a name is kept exactly, unless it's blank" {
   name = each("oslo", "OSLO", " Oslo", "Oslo ", "Tromsø")
