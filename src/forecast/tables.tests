@@ -1,3 +1,5 @@
+import random
+
 const header = "place,quantity,issued,valid,value\n"
 const monday = "2027-01-04T06:00:00Z"
 const thursday = "2027-01-07T00:00:00Z/2027-01-08T00:00:00Z"
@@ -85,4 +87,30 @@ test "a damaged file is read or refused without a panic" (position: u16, new_byt
   at = Int(position) % input.size
   if new_byte is some(byte) { input[at] = byte } else { input.truncate(at) }
   _ = problem_in(input.utf8_lossy())
+}
+
+// Lays out a header and its rows with the columns in a drawn order, among others that mean nothing,
+// and with empty rows of any width between them.
+fn with_clutter(plain: Str, edit rng: random.Rng) -> Text {
+  rows = plain.lines()
+  var columns = List.filled_by(rows[0].count(",") + 1 + rng.below(4), at => at), text = ""
+  rng.shuffle(edit columns)
+  for row in rows {
+    for _ in 0..rng.below(3) { text.add(",".repeat(rng.below(10)) + "\n") }
+    cells = row.split(',').list()
+    clutter = ["", "flag", "Value", "\"a,\nb\""]
+    text.add(columns.map(at => "{cells.get(at) else clutter[rng.below(4)]}").join(","))
+    text.add(if rng.below(2) == 0 { "\n" } else { "\r\n" })
+  }
+
+  text
+}
+
+test "a file reads the same whatever its order of columns and its clutter" (seed: u32) {
+  var rng = random.new(u64(seed))
+  values = "{header}Oslo,rain,{monday},{thursday},4\nBergen,wind,{monday},{monday},-1.5"
+  expect values_in(with_clutter(values, edit rng)) == values_in(values)
+
+  queries = "place,quantity,valid,as_of\nOslo,rain,{thursday},{monday}"
+  expect read_queries(with_clutter(queries, edit rng)) == read_queries(queries)
 }
