@@ -67,54 +67,78 @@ fn answer_cells(answer: Answer) -> [Text; 3] {
   }
 }
 
-fn open(text: Str, columns: [Str]) -> csv.Reader {
+// A table that's being read. `csv.named_reader` would take an empty row for the header, and refuse
+// a file for what's in the rows and columns that are ignored here.
+type Rows { reader: csv.Reader, header: List<Text> }
+
+fn open(text: Str, columns: [Str]) -> Rows {
   from text
 
-  rows = csv.named_reader(text, ',') catch e { fail bad_syntax(e) }
-  if columns.first_where(column => not rows.names.any(name => name == column)) is some(missing) {
-    fail TableError { line: rows.line, message: "the header has no column named {missing}" }
+  var reader = csv.reader(text, ',')
+  header: List<Text> = if next_filled_row(edit reader) { reader.row } else { [] }
+  for column in columns {
+    count = header.count(name => name == column)
+    if count == 0 {
+      fail bad_row(reader, "the header has no column named {column}")
+    }
+
+    if count > 1 { fail bad_row(reader, "two columns have the same name") }
   }
 
-  rows
+  Rows { reader, header }
+}
+
+fn next_row(edit rows: Rows) -> Bool {
+  if not next_filled_row(edit rows.reader) { return false }
+  if rows.reader.row.size != rows.header.size {
+    fail bad_row(rows.reader, "a row has a different number of cells than the header")
+  }
+
+  true
 }
 
 // Skips rows of empty cells, which is how a spreadsheet saves a blank row.
-fn next_row(edit rows: csv.Reader) -> Bool {
+fn next_filled_row(edit reader: csv.Reader) -> Bool {
   loop {
-    has_row = rows.next() catch e { fail bad_syntax(e) }
+    has_row = reader.next() catch e {
+      fail TableError { line: e.line, message: "{e.kind.message()}" }
+    }
+
     if not has_row { return false }
-    if rows.row.any(text => not text.is_empty()) { return true }
+    if reader.row.any(text => not text.is_empty()) { return true }
   }
 }
 
-fn cell(rows: csv.Reader, column: Str) -> Str {
+fn cell(rows: Rows, column: Str) -> Str {
   from rows
 
-  rows.get(column) else panic("the header was checked for this column")
+  at = rows.header.find_where(name => name == column)
+    else panic("the header was checked for this column")
+  rows.reader.row[at]
 }
 
-fn series_in(rows: csv.Reader) -> Series {
+fn series_in(rows: Rows) -> Series {
   Series { place: name_in(rows, "place"), quantity: name_in(rows, "quantity") }
 }
 
-fn name_in(rows: csv.Reader, column: Str) -> Text {
+fn name_in(rows: Rows, column: Str) -> Text {
   name = cell(rows, column)
   if name.is_blank() { fail bad_cell(rows, column, "can't be blank") }
   name
 }
 
-fn moment_in(rows: csv.Reader, column: Str) -> Moment {
+fn moment_in(rows: Rows, column: Str) -> Moment {
   parse_moment(cell(rows, column)) catch e { fail bad_cell(rows, column, e.message) }
 }
 
-fn valid_time_in(rows: csv.Reader) -> ValidTime {
+fn valid_time_in(rows: Rows) -> ValidTime {
   parse_valid_time(cell(rows, "valid")) catch e { fail bad_cell(rows, "valid", e.message) }
 }
 
-fn bad_cell(rows: csv.Reader, column: Str, problem: Str) -> TableError {
-  TableError { line: rows.line, message: "{column}: {problem}" }
+fn bad_cell(rows: Rows, column: Str, problem: Str) -> TableError {
+  bad_row(rows.reader, "{column}: {problem}")
 }
 
-fn bad_syntax(e: csv.ParseError) -> TableError {
-  TableError { line: e.line, message: "{e.kind.message()}" }
+fn bad_row(reader: csv.Reader, message: Str) -> TableError {
+  TableError { line: reader.line, message }
 }
