@@ -37,6 +37,10 @@ test "the first and last times read back" {
   expect "{parse_valid_time(text)}" == text
 }
 
+test "a library caller's moment past the year 9999 is printed as itself" {
+  expect format_moment(Moment.from_seconds(400_000_000_000)) == "+014645-06-30T15:06:40Z"
+}
+
 // The tests below spell drawn times by their own calendar, which shares nothing with std's.
 
 type Year = Int where 1 <= it <= 9998  // Any offset keeps these within RFC 3339's years.
