@@ -123,6 +123,19 @@ test "a moment is printed as its time in UTC" (drawn: WallClock, micros: Micros)
   expect parse_moment(text) == clock.in_utc() + micros * 1us
 }
 
+// The calendar repeats every 400 years, so this reaches every year that a Moment can be in.
+test "a moment in any year is printed with that year" (drawn: WallClock, micros: Micros) {
+  clock = WallClock { ..drawn, year: 2000 + drawn.year % 400, day: min(drawn.day, 28) }
+  moment = clock.in_utc() + micros * 1us
+  for cycles in -45..=44 {
+    year = clock.year + cycles * 400
+    sign = if year < 0 { "-" } else if year > 9999 { "+" } else { "" }
+    digits = year.abs().zero_pad(if sign.is_empty() { 4 } else { 6 })
+    expect format_moment(moment + cycles * 146_097 * 24h)
+      == "{sign}{digits}{format_moment(moment).trim_prefix("{clock.year}")}"
+  }
+}
+
 test "the end of February is right in every kind of year" {
   year = each(1900, 1969, 2000, 2027, 2028, 2100)
   leap_day = WallClock { year, month: 2, day: 29, hour: 23, minute: 30, second: 0 }
