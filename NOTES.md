@@ -37,3 +37,5 @@
 - A number may have any count of digits, but its exponent is from -999 to 999.
 - Blank lines, and rows whose cells are all empty, are skipped. Spaces in a cell aren't trimmed.
 - An option that's given twice is refused, even with the same value.
+- Files and options hold times in the years 0 to 9999. A library caller's moment outside those is
+  printed with a signed year, as in +014645-06-30T15:06:40Z, and can't be read back.

@@ -83,8 +83,11 @@ pub fn parse_valid_time(text: Str) -> ValidTime fails TimeError {
   :over(Period { start, end })
 }
 
-// Writes a time in UTC, with a fraction of a second only if it has one.
-pub fn format_moment(moment: Moment) -> Text { "{time.Timestamp.of(moment)}" }
+// Writes a time in UTC, with a fraction of a second only if it has one. A year outside 0 to 9999
+// has a sign and six digits, as in ISO 8601.
+pub fn format_moment(moment: Moment) -> Text {
+  "{moment}".trim_suffix("Z").without_trailing_zeros() + "Z"
+}
 
 pub Period is Shown {
   fn text(self) -> Text { "{format_moment(@start)}/{format_moment(@end)}" }
