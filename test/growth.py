@@ -33,12 +33,22 @@ def check(name, rows, queries):
     answers, seconds = replay(queries)
     assert answers == [["found", str(b - a)] for a, b in queries], f"{name}: wrong answers"
 
-    # A query costs about as much as a row or two, and there are no more queries than rows.
+    # A query costs about as much as a row or two, and there are about as many of each.
     assert seconds < 1 + 20 * loading, f"{name}: {seconds:.2f} s, but {loading:.2f} s to load"
 
 
-EACH_HOUR = [(hour, hour + 1) for hour in range(HOURS)]
-SINCE_FIRST = [(0, hour + 1) for hour in range(HOURS)]
+# The ways in which totals are published. Each gives the intervals that make up one hour.
+LAYOUTS = {
+    "back to back": lambda hour: [(hour, hour + 1)],
+    "since the first hour": lambda hour: [(0, hour), (0, hour + 1)],
+    "since midnight": lambda hour: [(hour - hour % 24, hour), (hour - hour % 24, hour + 1)],
+    "until the last hour": lambda hour: [(hour, HOURS), (hour + 1, HOURS)],
+}
+ISSUES = {"in one issue": lambda hour: 0, "in an issue for each hour": lambda hour: hour}
 
-check("running totals", [(0, a, b) for a, b in SINCE_FIRST], EACH_HOUR)
-check("totals to date", [(b - 1, a, b) for a, b in SINCE_FIRST], SINCE_FIRST)
+for layout, intervals_for in LAYOUTS.items():
+    for issues, issued_for in ISSUES.items():
+        rows = [(issued_for(h), a, b) for h in range(HOURS) for a, b in intervals_for(h) if a < b]
+        hours = [(hour, hour + 1) for hour in range(HOURS)]
+        published = sorted({(a, b) for _, a, b in rows})
+        check(f"{layout}, {issues}", rows, hours + published)
