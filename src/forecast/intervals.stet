@@ -129,7 +129,7 @@ fn Intervals.search(self, period: Period) -> List<Stop>? {
   while done < stops.size {
     decreases @other_ends.size + 1 - done
     invariant @leads_to(stops, period.end) and not reached.has(period.start)
-    invariant @is_in_order(stops)
+    invariant @is_in_order(stops, period.start)
     invariant every moment: Moment { reached.has(moment) == is_among(stops, stops.size, moment) }
 
     // No interval leads out of what's been reached, from a stop that's done.
@@ -140,11 +140,11 @@ fn Intervals.search(self, period: Period) -> List<Stop>? {
     }
 
     spec here = stops[done].moment
-    others = @other_ends_of(stops[done].moment)
+    others = @ways_on(stops[done].moment, period.start)
     for seen, other in others {
       invariant done < stops.size and stops[done].moment == here
       invariant @leads_to(stops, period.end) and not reached.has(period.start)
-      invariant @is_in_order(stops)
+      invariant @is_in_order(stops, period.start)
       invariant every moment: Moment { reached.has(moment) == is_among(stops, stops.size, moment) }
       invariant every at in 0..done {
         every far: Moment {
@@ -167,14 +167,27 @@ fn Intervals.search(self, period: Period) -> List<Stop>? {
   none
 }
 
-// Sorting keeps the order in which intervals were added from deciding between equal routes.
-fn Intervals.other_ends_of(self, moment: Moment) -> List<Moment> {
-  claim every other: Moment { result.has(other) == @joins(moment, other) }
+// Returns the moments to try from a stop. If an interval leads straight to the search's goal, the
+// rest don't matter, and the start of a run of running totals has very many.
+fn Intervals.ways_on(self, moment: Moment, goal: Moment) -> List<Moment> {
+  claim if @joins(moment, goal) {
+    result == [goal]
+  } else {
+    every other: Moment { result.has(other) == @joins(moment, other) }
+  }
+
   claim every j in 0..result.size {
     every i in 0..j { result[i] <= result[j] }
   }
 
-  if @other_ends.get(moment) is some(others) { others.sorted() } else { [] }
+  here = @other_ends.get(moment) else return []
+  if @other_ends.get(goal) is some(there) {
+    is_joined = if here.size <= there.size { here.has(goal) } else { there.has(moment) }
+    if is_joined { return [goal] }
+  }
+
+  // Sorting keeps the order in which intervals were added from deciding between equal routes.
+  here.sorted()
 }
 
 fn step_between(from: Moment, to: Moment) -> Step {

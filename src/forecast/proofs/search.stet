@@ -17,22 +17,28 @@ spec fn Intervals.leads_to(self, stops: [Stop], end: Moment) -> Bool {
 }
 
 // Whether each stop was the first choice left: no interval leads to a new moment from an earlier
-// stop than its next, nor from its next to an earlier new moment.
-spec fn Intervals.is_in_order(self, stops: [Stop]) -> Bool {
+// stop than its next, nor from its next to a new moment that goes before it.
+spec fn Intervals.is_in_order(self, stops: [Stop], goal: Moment) -> Bool {
   every at in 1..stops.size {
     every from in 0..at {
       every other: Moment {
         if @joins(stops[from].moment, other) and not is_among(stops, at, other) {
-          stops[at].next < from or (stops[at].next == from and stops[at].moment <= other)
+          stops[at].next < from
+            or (stops[at].next == from and not goes_before(other, stops[at].moment, goal))
         }
       }
     }
   }
 }
 
+// The goal goes first, and then the other moments in order of time.
+spec fn goes_before(a: Moment, b: Moment, goal: Moment) -> Bool {
+  b != goal and (a == goal or a < b)
+}
+
 spec fn Intervals.is_search(self, stops: [Stop], period: Period) -> Bool {
   @leads_to(stops, period.end)
-    and @is_in_order(stops)
+    and @is_in_order(stops, period.start)
     and stops[stops.size - 1].moment == period.start
 }
 
