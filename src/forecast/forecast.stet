@@ -61,7 +61,7 @@ type History { issues: Map<Moment, Issue>, first_issued: Moment?, mentions: Ment
   }
 
 // For each moment, the issues that have a reading at it, or an interval that starts or ends at it.
-// No other issue can answer a query whose valid time starts then.
+// No other issue can answer a query whose valid time starts or ends then.
 type Mentions { by_moment: Map<Moment, SortedMap<Moment, ()>> }
   claim every _, listed in @by_moment { listed.is_valid() }
 
@@ -155,13 +155,14 @@ pub fn Index.answer(self, query: Query) -> Answer {
   }
 
   prove @issue(series, first) is not none
+  moment = history.mentions.rarer_end(valid)
   prove every time, other in history.issues {
-    if other.covers(valid) { history.mentions.has(valid.start(), time) }
+    if other.covers(valid) { history.mentions.has(moment, time) }
   } by {
     other.mentions_what_it_covers(valid)
   }
 
-  candidates = history.mentions.by_moment.get(valid.start()) else return :unavailable(:not_covered)
+  candidates = history.mentions.by_moment.get(moment) else return :unavailable(:not_covered)
   for entry in candidates.iter().at_most(as_of).descending() {
     invariant every left in _rest.entries() { left.key <= as_of and history.issues.has(left.key) }
     invariant every time, other in history.issues {
@@ -211,6 +212,15 @@ fn History.add(edit self, value: Value) {
 spec fn Mentions.has(self, moment: Moment, issued: Moment) -> Bool {
   @by_moment.get(moment) is some(listed) and listed.has(issued)
 }
+
+// Returns the end that fewer issues mention. Totals to date, say, all have the same start.
+fn Mentions.rarer_end(self, valid: ValidTime) -> Moment {
+  claim result == valid.start() or result == valid.end()
+
+  if @count(valid.end()) < @count(valid.start()) { valid.end() } else { valid.start() }
+}
+
+fn Mentions.count(self, moment: Moment) -> Int { @by_moment.get(moment)?.size else 0 }
 
 fn Mentions.add(edit self, moment: Moment, issued: Moment) {
   claim every other: Moment {

@@ -69,10 +69,11 @@ pub spec fn Intervals.is_chosen(self, steps: [Step], period: Period) -> Bool {
 // Whether any interval starts or ends at this moment.
 pub fn Intervals.has_end_at(self, moment: Moment) -> Bool { @other_ends.has(moment) }
 
-pub proof fn Intervals.cover_starts_at_an_end(self, period: Period) {
-  claim if @can_cover(period) { @has_end_at(period.start) }
+pub proof fn Intervals.cover_needs_both_ends(self, period: Period) {
+  claim if @can_cover(period) { @has_end_at(period.start) and @has_end_at(period.end) }
 
   if not @has_end_at(period.start) { @split_prevents_cover([period.start], period) }
+  if not @has_end_at(period.end) { @split_prevents_cover([period.end], period) }
 }
 
 pub fn Intervals.new() -> Intervals { Intervals { other_ends: Map() } }
@@ -92,6 +93,10 @@ pub fn Intervals.cover(self, period: Period) -> List<Step>? {
   }
 
   claim if result is some(steps) { @is_fewest(steps, period) and @is_chosen(steps, period) }
+
+  // A search for a start that isn't here would go through all that's joined to the end.
+  proof @cover_needs_both_ends(period)
+  if not @has_end_at(period.start) { return none }
 
   stops = try @search(period)
   proof @route_is_fewest(stops, period)

@@ -34,9 +34,9 @@ pub spec fn Issue.covers(self, valid: ValidTime) -> Bool {
 }
 
 pub proof fn Issue.mentions_what_it_covers(self, valid: ValidTime) {
-  claim if @covers(valid) { @mentions(valid.start()) }
+  claim if @covers(valid) { @mentions(valid.start()) and @mentions(valid.end()) }
 
-  if valid is :over(period) { @intervals.cover_starts_at_an_end(period) }
+  if valid is :over(period) { @intervals.cover_needs_both_ends(period) }
 }
 
 // Whether the issue has a reading at this moment, or an interval that starts or ends at it.

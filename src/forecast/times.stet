@@ -17,6 +17,13 @@ pub fn ValidTime.start(self) -> Moment {
   }
 }
 
+pub fn ValidTime.end(self) -> Moment {
+  match self {
+    :at(moment) => moment
+    :over(period) => period.end
+  }
+}
+
 pub table TimeError | message: Str {
   not_a_time        | "expected a time with its zone, such as 2027-01-04T06:00:00Z"
   too_fine          | "a time can't be finer than a microsecond, or be a leap second"
