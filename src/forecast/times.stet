@@ -33,7 +33,7 @@ pub table TimeError | message: Str {
 // Reads an RFC 3339 time with any offset.
 pub fn parse_moment(text: Str) -> Moment fails TimeError {
   claim never panics
-  claim succeeds == (time.is_valid_timestamp(text) and not is_too_fine(text))
+  claim succeeds == is_moment(text)
   claim if succeeds { means(text, result) }
 
   moment = time.parse(text) else fail TimeError.not_a_time
@@ -50,6 +50,8 @@ pub fn parse_moment(text: Str) -> Moment fails TimeError {
 
   moment
 }
+
+spec fn is_moment(text: [u8]) -> Bool { time.is_valid_timestamp(text) and not is_too_fine(text) }
 
 // Whether this is the moment that RFC 3339 gives for the text, with no nanosecond lost.
 spec fn means(text: [u8], moment: Moment) -> Bool {
@@ -72,6 +74,20 @@ const digits = ascii_set("0123456789")
 // Reads an instant, or a period that's written as START/END.
 pub fn parse_valid_time(text: Str) -> ValidTime fails TimeError {
   claim never panics
+
+  // Every instant is accepted, and so is every period that ends after it starts.
+  claim if text.cut('/') is (start, some(end)) {
+    every period: Period {
+      if is_moment(start)
+          and is_moment(end)
+          and means(start, period.start)
+          and means(end, period.end) {
+        succeeds
+      }
+    }
+  } else {
+    succeeds == is_moment(text)
+  }
 
   // A period is never read as an instant, and each of its ends is read exactly.
   claim if succeeds {
