@@ -67,6 +67,13 @@ test "a drawn number keeps every digit" (whole: [Digit], fraction: [Digit], expo
     == if expected == "0" { "0" } else { "-{expected}" }
 }
 
+test "a drawn number's float is the one that std reads" (digits: [Digit], exponent: Exponent) {
+  // A third of the exponent keeps most numbers within a float's range.
+  text = "{each("", "-")}1{spelled(digits)}e{exponent / each(1, 3)}"
+  nearest = text.to_float() else F64.infinity()
+  expect amount(text).to_float() == if nearest.is_finite() { nearest } else { none }
+}
+
 test "a long run of zeros is dropped, and nothing before it" {
   zeros = each(15, 16, 17, 18, 33, 64, 999)
   digits = each("7", "-1025", "{big.Integer.from_int(2).pow(200)}")
