@@ -1,6 +1,16 @@
 # Notes
 
 ## Open questions about the spec
+- **Should an unreadable row in a later issue stop a query about an earlier moment?** It does now:
+  append Wednesday's issue with a NaN in it, and Monday's query exits with 2. That bends rule 1,
+  though it never gives a wrong number. The alternative is to skip a bad row that's dated after
+  the query, which trusts the issue time of a row that's known to be damaged.
+- **Should a file have to end with a line break?** CSV doesn't need one, so a file that's cut off
+  inside its last cell is accepted, and 12.5 can be read as 1. Requiring one would catch that, but
+  would refuse the files of some editors and exporters.
+- **Can one quantity have both readings and accumulations?** It can now, since a value's own valid
+  time decides which it is. So rain that a file dates only by the end of its interval is taken for
+  a reading. The alternative is to declare each quantity's kind, and refuse rows of the other.
 - **What is a correction?** The spec gives a value one issue time, "when it was published". So a
   correction is an issue of its own, dated when the correction came out. It follows that correcting
   one six-hour total doesn't change that day's total, which still comes whole from the older issue.
@@ -21,8 +31,6 @@
 6. The order in which values are loaded, or loading one twice, never changes an answer.
 
 ## Other rules
-- Whether a value is a reading or an accumulation is decided by its own valid time, and not by its
-  quantity, so one quantity may have both.
 - A difference below zero is reported as it is. Some quantities, such as net radiation, can be
   negative, and the index doesn't know which.
 - If two ways to cover a period have equally few intervals, their times alone decide between them.
@@ -36,6 +44,6 @@
   an issue across a query's moment.
 - A number may have any count of digits, but its exponent is from -999 to 999.
 - Blank lines, and rows whose cells are all empty, are skipped. Spaces in a cell aren't trimmed.
-- An option that's given twice is refused, even with the same value.
+- An option that's given twice is refused, even with the same value. So is a blank name in `ask`.
 - Files and options hold times in the years 0 to 9999. A library caller's moment outside those is
   printed with a signed year, as in +014645-06-30T15:06:40Z, and can't be read back.

@@ -49,9 +49,13 @@ file has the five below, and a query file has `place`, `quantity`, `valid` and `
 | `valid` | An instant for a reading, or `START/END` for an accumulation |
 | `value` | A decimal number, such as `-3.5` or `1.2e-05`. Sums are exact |
 
-Times are RFC 3339, with `Z` or an offset, and are printed in UTC. Rows may come in any order.
+Times are RFC 3339, with `Z` or an offset, and are printed in UTC. An offset may also be written as
+`+0100` or `+01`, and the `T` as a space. Rows may come in any order.
+
 Everything is held in memory: ten years of six-hourly issues, with 1.2 million values, take about
-400 MB and 1.5 seconds to load, and a day's total then takes microseconds.
+400 MB and 1.5 seconds to load, and a day's total then takes microseconds. The same count of values
+takes up to 1.1 GB if each is for a different place. A total that a gap makes unavailable can take
+time in proportion to the issue's intervals, and a sum to its terms times its longest number.
 
 ## The library
 
@@ -103,18 +107,20 @@ The proofs rely on the claims of Stet's own libraries, and on memory not running
   checked at run time, and it isn't proved that very long numbers fit the stack. Putting a value in
   its issue can't panic either, but the rest of `add` is only tested for that.
 
-**Proved of times:** an RFC 3339 time in the years 0 to 9999 is read as exactly the moment that it
-means, whatever its offset, unless it's a leap second or finer than a microsecond. Those, and any
-other text, are refused without a panic. A period is never read as an instant, and if it's accepted,
-both of its ends are exact.
+**Proved of times:** a time that's spelled as above, in the years 0 to 9999 in UTC, is read as
+exactly the moment that it means, unless it's a leap second or finer than a microsecond. Those, and
+any other text, are refused without a panic. A period is accepted if both of its ends are and it
+ends after it starts. It's never read as an instant, and both of its ends are exact.
 
 **Only tested** is all that lies between a file and the index, and between an answer and the output:
 reading and writing CSV, which cell goes in which field, reading and printing numbers, `to_float`,
-accepting every valid period, printing times, and the command. So it's proved of the index that
-later issues and the order of loading change nothing, but only tested of the command.
+printing times, and the command. So it's proved of the index that later issues and the order of
+loading change nothing, but only tested of the command. There, a row that can't be read stops every
+answer, even if it was issued later.
 
 The tests run both commands on drawn files, whose issues are microseconds apart and spelled in any
 time zone. They compare the index with a brute-force model, and times with a calendar of their own.
-Scripts run the built command on the ten-year archive, a full disk and a closed pipe.
+Scripts run the built command on the ten-year archive, a full disk and a closed pipe, and check that
+its time keeps in step with the file's size for each usual way of publishing totals.
 
 NOTES.md has the open questions about the spec, and the smaller rules.
