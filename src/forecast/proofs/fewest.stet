@@ -39,6 +39,7 @@ proof fn Intervals.cover_keeps_up(self, stops: [Stop], at: Int, cover: [Step], p
       if leaves(step, stops, at) { not touches(step, stops, next) }
     }
 
+    // So that interval is one more than those that were counted for the rest of the route.
     count_grows(cover, stops, next, at)
   }
 }

@@ -47,7 +47,6 @@ pub proof fn Issue.finds_alike(
       }
     } by {
       prove steps_of(its_terms) == steps_of(terms)
-      prove every at in 0..terms.size { its_terms[at] == terms[at] }
 
       prove its_terms == terms
       amount.equals_by_value(its_amount, most_places)
