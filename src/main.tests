@@ -9,6 +9,8 @@ const example_queries: [u8] = embed "../examples/queries.csv"
 const header = "place,quantity,issued,valid,value\n"
 const noon = "2027-01-07T12:00:00Z"
 const thursday = "2027-01-07T00:00:00Z/2027-01-08T00:00:00Z"
+const morning = "2027-01-07T00:00:00Z/{noon}"
+const evening = "{noon}/2027-01-08T00:00:00Z"
 const monday = "2027-01-04T09:00:00Z"
 
 fn with_tool(scene: fn()) {
@@ -163,14 +165,127 @@ test "ask and replay agree on whether a query is found, unavailable or bad" with
   })
 }
 
+// The times of three issues, and a moment when all of them are out.
+const first = "2027-01-04T06:00:00Z"
+const second = "2027-01-05T06:00:00Z"
+const third = "2027-01-06T06:00:00Z"
+const wednesday = "2027-01-06T09:00:00Z"
+
+// Returns a time on Thursday, whose hour 24 is the start of Friday.
+fn hour(n: Int) -> Text { in_utc(parse_moment(noon) + (n - 12) * 1h) }
+
+fn hours(start: Int, end: Int) -> Text { "{hour(start)}/{hour(end)}" }
+
+test "a missing value in a later issue doesn't stop an earlier query" with scenarios {
+  rows = """
+    Oslo,temperature_c,{first},{noon},-3.5
+    Oslo,temperature_c,{third},{noon},{each("NaN", "")}
+    """
+  with_tool(() => {
+    write_file("f.csv", "{header}{rows}\n")
+    expect run_ask("temperature_c", noon, monday)
+      == CommandResult { stdout: "-3.5 (issued {first})\n" }
+  })
+}
+
+test "a missing reading is as if it had never been issued" with scenarios {
+  rows = """
+    Oslo,temperature_c,{first},{hour(0)},-1
+    Oslo,temperature_c,{first},{hour(6)},-2
+    Oslo,temperature_c,{first},{hour(12)},-3.5
+    Oslo,temperature_c,{third},{hour(0)},
+    Oslo,temperature_c,{third},{hour(6)},nan
+    Oslo,temperature_c,{third},{hour(12)},NA
+    Oslo,temperature_c,{third},{hour(18)},NAN
+    Oslo,temperature_c,{third},{hour(24)},-9999
+    Bergen,temperature_c,{first},{hour(12)},na
+    """
+  expect_replay(rows, [
+    ("Oslo,temperature_c,{hour(0)},{wednesday}", "found,-1,{first}"),
+    ("Oslo,temperature_c,{hour(6)},{wednesday}", "found,-2,{first}"),
+    ("Oslo,temperature_c,{hour(12)},{wednesday}", "found,-3.5,{first}"),
+    ("Oslo,temperature_c,{hour(18)},{wednesday}", "not_covered,,"),
+    ("Oslo,temperature_c,{hour(24)},{wednesday}", "found,-9999,{third}"),
+    ("Bergen,temperature_c,{hour(12)},{wednesday}", "nothing_issued,,"),
+  ])
+}
+
+// Each case is a query's cells and its answer's.
+fn expect_replay(rows: Str, cases: [(Text, Text)]) {
+  queries = cases.map(((query, _)) => "{query}\n").join("")
+  answers = cases.map(((query, answer)) => "{query},{answer}\n").join("")
+  with_tool(() => {
+    write_file("f.csv", "{header}{rows}\n")
+    write_file("q.csv", "place,quantity,valid,as_of\n{queries}")
+    expect run_command("replay q.csv f.csv")
+      == CommandResult { stdout: "place,quantity,valid,as_of,status,value,issued\n{answers}" }
+  })
+}
+
+test "a total that needs a missing value comes whole from an older issue, if any" with scenarios {
+  rows = """
+    Oslo,rain_mm,{first},{hours(0, 12)},1
+    Oslo,rain_mm,{first},{hours(12, 24)},2
+    Oslo,rain_mm,{second},{hours(0, 6)},0.1
+    Oslo,rain_mm,{second},{hours(6, 12)},0.2
+    Oslo,rain_mm,{second},{hours(12, 18)},
+    Oslo,rain_mm,{second},{hours(18, 24)},0.4
+    """
+  expect_replay(rows, [
+    ("Oslo,rain_mm,{hours(0, 24)},{wednesday}", "found,3,{first}"),
+    ("Oslo,rain_mm,{hours(0, 12)},{wednesday}", "found,0.3,{second}"),
+    ("Oslo,rain_mm,{hours(12, 18)},{wednesday}", "not_covered,,"),
+    ("Oslo,rain_mm,{hours(6, 24)},{wednesday}", "not_covered,,"),
+  ])
+}
+
+test "an issue can make up a missing total from its other intervals" with scenarios {
+  rows = """
+    Oslo,rain_mm,{first},{thursday},9
+    Oslo,rain_mm,{second},{thursday},NaN
+    Oslo,rain_mm,{second},{morning},1.5
+    Oslo,rain_mm,{second},{evening},2.25
+    """
+  expected = """
+    3.75 (issued {second})
+      + 1.5 over {morning}
+      + 2.25 over {evening}
+    """
+  with_tool(() => {
+    write_file("f.csv", "{header}{rows}\n")
+    expect run_ask("rain_mm", thursday, wednesday) == CommandResult { stdout: "{expected}\n" }
+  })
+}
+
+test "a missing value doesn't conflict with a number" with scenarios {
+  cells = "Oslo,temperature_c,{second},{noon}"
+  with_tool(() => {
+    write_file("a.csv", "{header}Oslo,temperature_c,{first},{noon},-3.5\n{cells},NaN\n")
+    write_file("b.csv", "{header}{cells},-1.5\n{cells},")
+    expect run_ask("temperature_c", noon, wednesday, "a.csv b.csv")
+      == CommandResult { stdout: "-1.5 (issued {second})\n" }
+  })
+}
+
+test "a damaged row in a later issue still stops an earlier query" with scenarios {
+  good = "{header}Oslo,temperature_c,{first},{noon},-3.5\n"
+  later = "Oslo,temperature_c,{third}"
+  with_tool(() => {
+    write_file("f.csv", "{good}Oslo,rain_mm,{third},{hours(12, 6)},NaN\n")
+    expect run_ask("temperature_c", noon, monday)
+      == refused("f.csv: line 3: valid: a period has to end after it starts")
+
+    write_file("f.csv", "{good}{later},{hour(6)},NaN\n{later},{noon},inf\n")
+    expect run_ask("temperature_c", noon, monday)
+      == refused("f.csv: line 4: value: expected a number, such as -3.5 or 1.2e-05")
+  })
+}
+
 // The rest tries drawn files. What's expected is worked out from the drawn moments, and never from
 // their text, so a time that's misread can't be misread on both sides.
 
 // Each issue gives a reading at noon and the two halves of Thursday.
 data DrawnIssue { issued: Moment, reading: Int, morning: Int, evening: Int }
-
-const morning = "2027-01-07T00:00:00Z/{noon}"
-const evening = "{noon}/2027-01-08T00:00:00Z"
 
 // These are around the start of 2027. Many are a microsecond apart, and many are as far apart as
 // two time zones are.
