@@ -284,8 +284,12 @@ test "a damaged row in a later issue still stops an earlier query" with scenario
 // The rest tries drawn files. What's expected is worked out from the drawn moments, and never from
 // their text, so a time that's misread can't be misread on both sides.
 
-// Each issue gives a reading at noon and the two halves of Thursday.
-data DrawnIssue { issued: Moment, reading: Int, morning: Int, evening: Int }
+// Each issue gives a reading at noon and the two halves of Thursday. Any of them may be missing.
+data DrawnIssue { issued: Moment, reading: Int?, morning: Int?, evening: Int? }
+
+fn DrawnIssue.total(self) -> Int? { (try @morning) + (try @evening) }
+
+fn DrawnIssue.has_a_number(self) -> Bool { (@reading else @morning else @evening) is not none }
 
 // These are around the start of 2027. Many are a microsecond apart, and many are as far apart as
 // two time zones are.
@@ -305,6 +309,15 @@ fn spell(moment: Moment, edit rng: random.Rng) -> Text {
   short + zeros + if minutes == 0 and rng.below(2) == 0 { "Z" } else { offset }
 }
 
+fn draw_number(edit rng: random.Rng) -> Int? {
+  if rng.below(4) == 0 { none } else { rng.below(1000) }
+}
+
+fn spell_value(number: Int?, edit rng: random.Rng) -> Text {
+  if number is some(n) { return "{n}" }
+  ["", "\"\"", "NaN", "nan", "NAN", "NA", "na", "nA"][rng.below(8)]
+}
+
 fn draw_issues(edit rng: random.Rng) -> List<DrawnIssue> {
   var issues = List<DrawnIssue>()
   for _ in 0..rng.below(12) {
@@ -312,9 +325,9 @@ fn draw_issues(edit rng: random.Rng) -> List<DrawnIssue> {
     if issues.any(issue => issue.issued == issued) { continue }
     issues.push(DrawnIssue {
       issued,
-      reading: rng.below(1000),
-      morning: rng.below(1000),
-      evening: rng.below(1000),
+      reading: draw_number(edit rng),
+      morning: draw_number(edit rng),
+      evening: draw_number(edit rng),
     })
   }
 
@@ -327,7 +340,7 @@ fn write_issues(issues: [DrawnIssue], edit rng: random.Rng) {
   for issue in issues {
     for (valid, n) in [(noon, issue.reading), (morning, issue.morning), (evening, issue.evening)] {
       for _ in 0..=rng.below(2) {
-        rows.push("Oslo,x,{spell(issue.issued, edit rng)},{valid},{n}\n")
+        rows.push("Oslo,x,{spell(issue.issued, edit rng)},{valid},{spell_value(n, edit rng)}\n")
       }
     }
   }
@@ -338,8 +351,15 @@ fn write_issues(issues: [DrawnIssue], edit rng: random.Rng) {
   write_file("b.csv", header + rows[split..].join(""))
 }
 
-fn newest_by(issues: [DrawnIssue], as_of: Moment) -> DrawnIssue? {
-  issues.filter(issue => issue.issued <= as_of).max_by(issue => issue.issued)
+type Expected = found(number: Int, issued: Moment) | not_covered | nothing_issued
+
+fn expected_by(issues: [DrawnIssue], as_of: Moment, number_in: fn(DrawnIssue) -> Int?) -> Expected {
+  known = issues.filter(issue => issue.issued <= as_of and issue.has_a_number())
+  for issue in reverse known.sorted_by(issue => issue.issued) {
+    if number_in(issue) is some(number) { return :found(number, issue.issued) }
+  }
+
+  if known.is_empty() { :nothing_issued } else { :not_covered }
 }
 
 fn in_utc(moment: Moment) -> Text { "{time.Timestamp.of(moment)}" }
@@ -353,11 +373,14 @@ test "replay only sees what was out, however times are spelled" (seed: u32) with
     as_of = draw_moment(edit rng)
     for valid in [noon, thursday] {
       queries.add("Oslo,x,{valid},{spell(as_of, edit rng)}\n")
-      answer = if newest_by(issues, as_of) is some(issue) {
-        n = if valid == noon { issue.reading } else { issue.morning + issue.evening }
-        "found,{n},{in_utc(issue.issued)}"
-      } else {
-        "nothing_issued,,"
+      outcome = expected_by(issues, as_of, issue => {
+        if valid == noon { issue.reading } else { issue.total() }
+      })
+
+      answer = match outcome {
+        :found(number, issued) => "found,{number},{in_utc(issued)}"
+        :not_covered => "not_covered,,"
+        :nothing_issued => "nothing_issued,,"
       }
 
       expected.add("Oslo,x,{valid},{in_utc(as_of)},{answer}\n")
@@ -378,13 +401,59 @@ test "ask only sees what was out, however times are spelled" (seed: u32) with sc
     write_issues(issues, edit rng)
     for _ in 0..4 {
       as_of = draw_moment(edit rng)
-      expected = if newest_by(issues, as_of) is some(issue) {
-        CommandResult { stdout: "{issue.reading} (issued {in_utc(issue.issued)})\n" }
-      } else {
-        unavailable("nothing had been issued for that place and quantity")
+      expected = match expected_by(issues, as_of, issue => issue.reading) {
+        :found(number, issued) => CommandResult { stdout: "{number} (issued {in_utc(issued)})\n" }
+        :not_covered => unavailable("no issue had a reading for that instant")
+        :nothing_issued => unavailable("nothing had been issued for that place and quantity")
       }
 
       expect run_ask("x", noon, spell(as_of, edit rng), "a.csv b.csv") == expected
+    }
+  })
+}
+
+// These are few, so that drawn rows often meet, conflict, or make up a total in several ways.
+fn valid_times() -> List<Text> {
+  [hour(0), noon, hours(0, 6), hours(6, 12), hours(6, 24), morning, evening, thursday]
+}
+
+fn draw_row(issued: Moment, number: Int?, edit rng: random.Rng) -> Text {
+  series = ["Oslo,x", "Oslo,x", "Oslo,x", "Bergen,x"][rng.below(4)]
+  valid = rng.choice(valid_times()) else panic("there are valid times")
+  "{series},{spell(issued, edit rng)},{valid},{spell_value(number, edit rng)}\n"
+}
+
+// Returns all that both commands say of every valid time, as of Monday.
+fn everything_said(rows: [Text]) -> List<CommandResult> {
+  queries = valid_times().map(valid => "Oslo,x,{valid},{monday}\nBergen,x,{valid},{monday}\n")
+  write_file("f.csv", header + rows.join(""))
+  write_file("q.csv", "place,quantity,valid,as_of\n" + queries.join(""))
+  [run_command("replay q.csv f.csv")] + valid_times().map(valid => run_ask("x", valid, monday))
+}
+
+test "adding missing values or later issues changes nothing printed" (seed: u32) with scenarios {
+  var rng = random.new(u64(seed))
+  by_monday = [-1h, -1us, 0us].map(offset => parse_moment(monday) + offset)
+  after_monday = [1us, 1h, 48h].map(offset => parse_moment(monday) + offset)
+  known = List.filled_by(rng.below(16), _ => {
+    draw_row(by_monday[rng.below(3)], rng.below(4), edit rng)
+  })
+
+  missing = List.filled_by(rng.below(16), _ => {
+    draw_row((by_monday + after_monday)[rng.below(6)], none, edit rng)
+  })
+
+  later = List.filled_by(rng.below(16), _ => {
+    draw_row(after_monday[rng.below(3)], draw_number(edit rng), edit rng)
+  })
+
+  with_tool(() => {
+    expected = everything_said(known)
+    expect expected.all(said => said.exit_code <= 1 and said.stderr == "")
+    for added in [missing, later] {
+      var rows = known + added
+      rng.shuffle(edit rows)
+      expect everything_said(rows) == expected
     }
   })
 }

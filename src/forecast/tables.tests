@@ -78,6 +78,45 @@ test "a bad cell is reported with its line and column" {
     == "line 3: value: expected a number, such as -3.5 or 1.2e-05"
 }
 
+// Every way to write a missing value.
+const missing: List<Text> = [
+  "", "na", "nA", "Na", "NA", "nan", "naN", "nAn", "nAN", "Nan", "NaN", "NAn", "NAN",
+]
+
+// Returns every text of up to `size` of these characters.
+fn texts_of(characters: Str, size: Int) -> List<Text> {
+  if size == 0 { return [""] }
+  shorter = texts_of(characters, size - 1)
+  [""] + characters.char_list().flat_map(first => shorter.map(rest => "{first}{rest}"))
+}
+
+test "a value that isn't a number is left out if it's missing, and otherwise refused" {
+  good = "Oslo,rain,{monday},{thursday},4\n"
+  for value in texts_of("nNaA -+/.", 4) + ["inf", "null", "None", "NaN0", "0NA", "\t", "ＮＡ"] {
+    text = "{header}{good}Oslo,rain,{monday},{thursday},{value}\n{good}"
+    if missing.has(value) {
+      expect values_in(text) == values_in(header + good + good)
+    } else {
+      expect problem_in(text) == "line 3: value: expected a number, such as -3.5 or 1.2e-05"
+    }
+  }
+}
+
+test "no number is missing, not even one that's often a marker" (drawn: Int) {
+  number = each(drawn, 0, -999, -9999, 9999)
+  expect values_in("{header}Oslo,rain,{monday},{thursday},{number}").map(value => value.amount)
+    == [Amount.from_int(number)]
+}
+
+test "a row's other cells are checked alike, whether its value is a number or missing" {
+  var cells: List<Text> = ["Oslo", "rain", monday, thursday]
+  cells[each(0..4)] = each("", " ", "NA", "a,b", "2027-01-04", monday, "{monday}/{monday}")
+  row = cells.join(",")
+  for value in missing {
+    expect problem_in("{header}{row},{value}") == problem_in("{header}{row},4")
+  }
+}
+
 test "a row that's cut short or badly quoted is refused" {
   expect problem_in(header + each("Oslo,rain\n", "\"Oslo,rain\n")).starts_with("line 2: ")
 }
