@@ -1,10 +1,6 @@
 # Notes
 
 ## Open questions about the spec
-- **Should an unreadable row in a later issue stop a query about an earlier moment?** It does now:
-  append Wednesday's issue with a NaN in it, and Monday's query exits with 2. That bends rule 1,
-  though it never gives a wrong number. The alternative is to skip a bad row that's dated after
-  the query, which trusts the issue time of a row that's known to be damaged.
 - **Should a file have to end with a line break?** CSV doesn't need one, so a file that's cut off
   inside its last cell is accepted, and 12.5 can be read as 1. Requiring one would catch that, but
   would refuse the files of some editors and exporters.
@@ -29,6 +25,9 @@
 5. A total counts every moment of my period exactly once, and no moment outside it. If no issue's
    intervals can do that, it's unavailable. Nothing is prorated, interpolated or rounded.
 6. The order in which values are loaded, or loading one twice, never changes an answer.
+7. Adding or removing a good row with a missing value never changes any answer.
+8. Adding good rows that were issued after the moment I ask about, with values or without, never
+   changes what either command prints or its exit code.
 
 ## Other rules
 - A difference below zero is reported as it is. Some quantities, such as net radiation, can be
@@ -39,7 +38,8 @@
 - The reason for an unavailable answer follows rule 1 too. A place that only appears in later issues
   looks the same as a misspelled one.
 - A row that can't be read stops the command before any answer, whenever it claims to be issued.
-  That includes a blank name, and an empty or NaN value: leave out the row for a missing value.
+  That's the refusal of a damaged file, and not an answer: the row's date can't be trusted. The
+  refusal names the row's line, so that number moves if rows are put in above it.
 - A time that's finer than a microsecond, or is a leap second, is refused. Rounding it could move
   an issue across a query's moment.
 - A number may have any count of digits, but its exponent is from -999 to 999.

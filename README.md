@@ -47,10 +47,17 @@ file has the five below, and a query file has `place`, `quantity`, `valid` and `
 | `place`, `quantity` | Names, compared exactly. Units aren't converted, so put them in the name |
 | `issued` | When the value was published. **Date a correction by when the correction came out** |
 | `valid` | An instant for a reading, or `START/END` for an accumulation |
-| `value` | A decimal number, such as `-3.5` or `1.2e-05`. Sums are exact |
+| `value` | A decimal number, such as `-3.5` or `1.2e-05`, unless it's missing. Sums are exact |
 
 Times are RFC 3339, with `Z` or an offset, and are printed in UTC. An offset may also be written as
 `+0100` or `+01`, and the `T` as a space. Rows may come in any order.
+
+A value is missing if it's empty, or is `NaN` or `NA` in any mix of capitals. The row's other cells
+are still checked, and then it's left out with no message. So it's never zero and never a conflict.
+Its issue may make up a total from other intervals, or else the newest older issue that can gives
+the whole answer. Anything else that isn't a number, such as `inf`, `N/A` or a space, is refused.
+**A marker such as `-9999` is a number like any other,** and goes into answers and totals. If your
+files use one, replace it with an empty value first.
 
 Everything is held in memory: ten years of six-hourly issues, with 1.2 million values, take about
 400 MB and 1.5 seconds to load, and a day's total then takes microseconds. The same count of values
@@ -113,13 +120,14 @@ any other text, are refused without a panic. A period is accepted if both of its
 ends after it starts. It's never read as an instant, and both of its ends are exact.
 
 **Only tested** is all that lies between a file and the index, and between an answer and the output:
-reading and writing CSV, which cell goes in which field, reading and printing numbers, `to_float`,
-printing times, and the command. So it's proved of the index that later issues and the order of
-loading change nothing, but only tested of the command. There, a row that can't be read stops every
-answer, even if it was issued later.
+reading and writing CSV, which cell goes in which field, leaving out missing values, reading and
+printing numbers, `to_float`, printing times, and the command. So it's proved of the index that
+later issues and the order of loading change nothing, but only tested of the command. There, a row
+that can't be read stops every answer, even if it was issued later.
 
-The tests run both commands on drawn files, whose issues are microseconds apart and spelled in any
-time zone. They compare the index with a brute-force model, and times with a calendar of their own.
+The tests run both commands on drawn files, whose issues have holes, are microseconds apart and are
+spelled in any time zone. They check that adding missing values or later issues changes nothing
+that's printed. They compare the index with a brute-force model, and times with their own calendar.
 Scripts run the built command on the ten-year archive, a full disk and a closed pipe, and check that
 its time keeps in step with the file's size for each usual way of publishing totals.
 

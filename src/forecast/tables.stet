@@ -14,17 +14,16 @@ pub TableError is Shown {
   fn text(self) -> Text { "line {@line}: {@message}" }
 }
 
-// Passes each row of a forecast file to `handle`, and stops at the first one that's invalid.
+// Passes each row of a forecast file to `handle`, and stops at the first one that's invalid. A row
+// whose value is missing is checked like any other, and then left out.
 pub fn for_each_value(text: Str, handle: fn(Value)) fails TableError {
   var rows = open(text, ["place", "quantity", "issued", "valid", "value"])
   while next_row(edit rows) {
-    handle(Value {
-      series: series_in(rows),
-      issued: moment_in(rows, "issued"),
-      valid: valid_time_in(rows),
-      amount: Amount.parse(cell(rows, "value"))
-        else fail bad_cell(rows, "value", "expected a number, such as -3.5 or 1.2e-05"),
-    })
+    series = series_in(rows)
+    issued = moment_in(rows, "issued")
+    valid = valid_time_in(rows)
+    amount = amount_in(rows) else continue
+    handle(Value { series, issued, valid, amount })
   }
 }
 
@@ -133,6 +132,14 @@ fn moment_in(rows: Rows, column: Str) -> Moment {
 
 fn valid_time_in(rows: Rows) -> ValidTime {
   parse_valid_time(cell(rows, "valid")) catch e { fail bad_cell(rows, "valid", e.message) }
+}
+
+// Returns none if the value is missing.
+fn amount_in(rows: Rows) -> Amount? {
+  text = cell(rows, "value")
+  if Amount.parse(text) is some(amount) { return amount }
+  if text.lower_ascii() is "" | "na" | "nan" { return none }
+  fail bad_cell(rows, "value", "expected a number, such as -3.5 or 1.2e-05")
 }
 
 fn bad_cell(rows: Rows, column: Str, problem: Str) -> TableError {

@@ -74,7 +74,7 @@ test "a bad cell is reported with its line and column" {
     == "line 3: issued: expected a time with its zone, such as 2027-01-04T06:00:00Z"
   expect problem_in("{good}Oslo,rain,{monday},{monday}/{monday},4")
     == "line 3: valid: a period has to end after it starts"
-  expect problem_in("{good}Oslo,rain,{monday},{thursday},{each("", "NaN")}")
+  expect problem_in("{good}Oslo,rain,{monday},{thursday},{each("inf", "N/A", "-NaN", " ")}")
     == "line 3: value: expected a number, such as -3.5 or 1.2e-05"
 }
 
