@@ -1,21 +1,7 @@
 # Notes
 
 ## Open questions about the spec
-- **Should a file have to end with a line break?** CSV doesn't need one, so a file that's cut off
-  inside its last cell is accepted, and 12.5 can be read as 1. Requiring one would catch that, but
-  would refuse the files of some editors and exporters.
-- **Can one quantity have both readings and accumulations?** It can now, since a value's own valid
-  time decides which it is. So rain that a file dates only by the end of its interval is taken for
-  a reading. The alternative is to declare each quantity's kind, and refuse rows of the other.
-- **What is a correction?** The spec gives a value one issue time, "when it was published". So a
-  correction is an issue of its own, dated when the correction came out. It follows that correcting
-  one six-hour total doesn't change that day's total, which still comes whole from the older issue.
-  To correct the day, publish all of its intervals again.
-- **What if one issue gives two different numbers for the same valid time?** Nothing says which was
-  known when, and one may be a correction with the wrong date. A query that needs the number is
-  unavailable, and doesn't fall back to an older issue. Other queries are unaffected.
-- **What if an issue's intervals cover a period in two ways that disagree,** as rounded numbers do?
-  The way with the fewest intervals is used, so a published total beats a sum of its parts.
+None.
 
 ## Rules that must always hold
 1. Nothing issued after the moment that I ask about changes my answer, not even a correction.
@@ -30,9 +16,17 @@
    changes what either command prints or its exit code.
 
 ## Other rules
+- A correction is an issue of its own. So correcting one six-hour total doesn't change that day's
+  total, which still comes whole from the older issue. To correct the day, publish all of its
+  intervals again.
+- Two different numbers for one valid time in one issue are a conflict. A query that needs the
+  number is unavailable, and doesn't fall back to an older issue. Other queries are unaffected.
+- Kinds of quantity aren't declared. A value's own valid time decides whether it's a reading or an
+  accumulation, so one quantity can have both.
 - A difference below zero is reported as it is. Some quantities, such as net radiation, can be
   negative, and the index doesn't know which.
-- If two ways to cover a period have equally few intervals, their times alone decide between them.
+- Where an issue covers a period in several ways, the fewest intervals win, so a published total
+  beats a sum of its parts. If two ways have equally few, their times alone decide between them.
 - Intervals are chosen by their times alone, so a total is a conflict if one of those chosen is
   disputed, even when a longer way around it exists.
 - The reason for an unavailable answer follows rule 1 too. A place that only appears in later issues
@@ -42,7 +36,8 @@
   refusal names the row's line, so that number moves if rows are put in above it.
 - A time that's finer than a microsecond, or is a leap second, is refused. Rounding it could move
   an issue across a query's moment.
-- A number may have any count of digits, but its exponent is from -999 to 999.
+- A number's digits aren't capped, but its exponent is from -999 to 999.
+- A file needn't end with a line break.
 - Blank lines, and rows whose cells are all empty, are skipped. Spaces in a cell aren't trimmed.
 - An option that's given twice is refused, even with the same value. So is a blank name in `ask`.
 - Files and options hold times in the years 0 to 9999. A library caller's moment outside those is

@@ -49,6 +49,9 @@ file has the five below, and a query file has `place`, `quantity`, `valid` and `
 | `valid` | An instant for a reading, or `START/END` for an accumulation |
 | `value` | A decimal number, such as `-3.5` or `1.2e-05`, unless it's missing. Sums are exact |
 
+**An accumulation has to be written as `START/END`.** Kinds of quantity aren't declared, so one
+that's dated only by its end is a reading, and never goes into a total.
+
 Times are RFC 3339, with `Z` or an offset, and are printed in UTC. An offset may also be written as
 `+0100` or `+01`, and the `T` as a space. Rows may come in any order.
 
@@ -58,6 +61,9 @@ Its issue may make up a total from other intervals, or else the newest older iss
 the whole answer. Anything else that isn't a number, such as `inf`, `N/A` or a space, is refused.
 **A marker such as `-9999` is a number like any other,** and goes into answers and totals. If your
 files use one, replace it with an empty value first.
+
+A file needn't end with a line break, so **one that was cut off can't always be told from a whole
+one.** Rows may be lost without a sign, and a last value of 12.5 may be read as 1, or as missing.
 
 Everything is held in memory: ten years of six-hourly issues, with 1.2 million values, take about
 400 MB and 1.5 seconds to load, and a day's total then takes microseconds. The same count of values
@@ -131,4 +137,4 @@ that's printed. They compare the index with a brute-force model, and times with 
 Scripts run the built command on the ten-year archive, a full disk and a closed pipe, and check that
 its time keeps in step with the file's size for each usual way of publishing totals.
 
-NOTES.md has the open questions about the spec, and the smaller rules.
+NOTES.md has the rules that must always hold, and the smaller ones.
