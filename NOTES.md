@@ -13,7 +13,10 @@ None.
 6. The order in which values are loaded, or loading one twice, never changes an answer.
 7. Adding or removing a good row with a missing value never changes any answer.
 8. Adding good rows that were issued after the moment I ask about, with values or without, never
-   changes what either command prints or its exit code.
+   changes what any command prints or its exit code.
+9. An outlook's totals, with their gaps, count every moment of my window exactly once, and no other.
+10. If I give an outlook to `replay` as its queries, with the same files, I get the same text back.
+11. Nothing issued after the moment that I ask about changes an outlook, not even which rows it has.
 
 ## Other rules
 - A correction is an issue of its own. So correcting one six-hour total doesn't change that day's
@@ -39,6 +42,14 @@ None.
 - A number's digits aren't capped, but its exponent is from -999 to 999.
 - A file needn't end with a line break.
 - Blank lines, and rows whose cells are all empty, are skipped. Spaces in a cell aren't trimmed.
-- An option that's given twice is refused, even with the same value. So is a blank name in `ask`.
+- An option that's given twice is refused, even with the same value. So is a blank name in `ask`
+  or `outlook`.
 - Files and options hold times in the years 0 to 9999. A library caller's moment outside those is
   printed with a signed year, as in +014645-06-30T15:06:40Z, and can't be read back.
+- An outlook's rows are chosen by times alone. A disputed reading or interval still makes a row, and
+  that row is a conflict.
+- An outlook's step may have any count of digits, and zeros in front. It has no sign, fraction or
+  space, and its unit is in lower case.
+- The limit of 100,000 rows is only for a fixed step. Without one, an outlook has as many rows as
+  the issues give it.
+- An outlook's options are checked before any file is read, and that includes the limit on rows.
