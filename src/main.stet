@@ -2,14 +2,15 @@
 import cli
 import io
 import system
-import ./forecast/forecast { Forecast, Index, Query, Reason, Series }
+import ./forecast/forecast { Forecast, Index, Kind, OutlookQuery, Query, Reason, Series }
 import ./forecast/tables
-import ./forecast/times { format_moment, parse_moment, parse_valid_time }
+import ./forecast/times { ValidTime, format_moment, parse_moment, parse_valid_time }
 
 // Looks up weather forecasts as they were known at a past moment.
 type Command =
   | ask(forecasts: Files, Question)              // answer one query, and show how a total was built
   | replay(queries: cli.File, forecasts: Files)  // answer a CSV file of queries, as CSV
+  | outlook(forecasts: Files, Outlook)           // list all that was forecast for a window, as CSV
 
 type Files = List<cli.File> where it.size > 0
 type Name = Text where not it.is_blank(), "can't be blank"
@@ -21,6 +22,14 @@ data Question {
   as_of: Text,  // ignore everything that was issued after this time
 }
 
+data Outlook {
+  place: Name,
+  quantity: Name,
+  window: Text,  // the period to list, which doesn't include its end
+  as_of: Text,   // ignore everything that was issued after this time
+  kind: Kind,    // whether to list values at instants, or over periods
+}
+
 Command is cli.Cli
 
 Question is cli.Cli {
@@ -28,6 +37,14 @@ Question is cli.Cli {
   quantity as "--quantity NAME",
   valid as "--valid TIME",
   as_of as "--as-of TIME"
+}
+
+Outlook is cli.Cli {
+  place as "--place NAME",
+  quantity as "--quantity NAME",
+  window as "--window START/END",
+  as_of as "--as-of TIME",
+  kind as "--kind"
 }
 
 // A mistake in the command line or in a file.
@@ -45,6 +62,7 @@ fn main() -> u8 {
   match command {
     :ask(files, question) => ask(files, question)
     :replay(queries, files) => replay(queries, files)
+    :outlook(files, options) => outlook(files, options)
   } catch e {
     io.report(2, "forecasts: {system.unquoted_line(e.message)}")
   }
@@ -54,12 +72,8 @@ fn main() -> u8 {
 fn ask(files: [cli.File], question: Question) -> u8 {
   query = Query {
     series: Series { place: question.place, quantity: question.quantity },
-    valid: parse_valid_time(question.valid) catch e {
-      fail BadInput { message: "--valid: {e.message}" }
-    },
-    as_of: parse_moment(question.as_of) catch e {
-      fail BadInput { message: "--as-of: {e.message}" }
-    },
+    valid: valid_time_option("--valid", question.valid),
+    as_of: moment_option("--as-of", question.as_of),
   }
 
   match load(files).answer(query) {
@@ -94,7 +108,25 @@ fn replay(query_file: cli.File, files: [cli.File]) -> u8 {
     fail bad_table(query_file, e)
   }
 
+  print_answers(load(files), queries)
+}
+
+// Returns the exit code. The output is that of a replay of the outlook's queries.
+fn outlook(files: [cli.File], options: Outlook) -> u8 {
+  :over(window) = valid_time_option("--window", options.window)
+    else fail bad_option("--window", "expected a period, as START/END")
+  wanted = OutlookQuery {
+    series: Series { place: options.place, quantity: options.quantity },
+    window,
+    as_of: moment_option("--as-of", options.as_of),
+    kind: options.kind,
+  }
+
   index = load(files)
+  print_answers(index, index.outlook_queries(wanted))
+}
+
+fn print_answers(index: Index, queries: [Query]) -> u8 {
   finish(tables.write_answers(queries, query => index.answer(query)), exit_code: 0)
 }
 
@@ -106,6 +138,16 @@ fn finish(output: Str, exit_code: u8) -> u8 {
 
   exit_code
 }
+
+fn moment_option(option: Str, text: Str) -> Moment {
+  parse_moment(text) catch e { fail bad_option(option, e.message) }
+}
+
+fn valid_time_option(option: Str, text: Str) -> ValidTime {
+  parse_valid_time(text) catch e { fail bad_option(option, e.message) }
+}
+
+fn bad_option(option: Str, problem: Str) -> BadInput { BadInput { message: "{option}: {problem}" } }
 
 fn load(files: [cli.File]) -> Index {
   var index = Index.new()

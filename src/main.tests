@@ -281,6 +281,93 @@ test "a damaged row in a later issue still stops an earlier query" with scenario
   })
 }
 
+// Outlooks are asked for on Tuesday morning, when the third issue isn't out yet.
+const tuesday = "2027-01-05T09:00:00Z"
+const answers_header = "place,quantity,valid,as_of,status,value,issued\n"
+
+fn run_outlook(quantity: Str, window: Str, options: Str) -> CommandResult {
+  series = "--place Oslo --quantity {quantity}"
+  run_command("outlook f.csv {series} --window {window} --as-of {tuesday} {options}")
+}
+
+// Each expected row is a valid time and its answer's cells. A replay has to give them back too.
+fn expect_outlook(rows: Str, quantity: Str, window: Str, options: Str, expected: [(Text, Text)]) {
+  lines = expected.map(((valid, answer)) => "Oslo,{quantity},{valid},{tuesday},{answer}\n")
+  printed = CommandResult { stdout: answers_header + lines.join("") }
+  with_tool(() => {
+    write_file("f.csv", "{header}{rows}\n")
+    expect run_outlook(quantity, window, options) == printed
+    write_file("q.csv", printed.stdout)
+    expect run_command("replay q.csv f.csv") == printed
+  })
+}
+
+test "an outlook has a row for each reading in its window that was out" with scenarios {
+  rows = """
+    Oslo,temperature_c,{first},{hour(-6)},0.5
+    Oslo,temperature_c,{first},{hour(0)},-1
+    Oslo,temperature_c,{first},{hour(6)},-2
+    Oslo,temperature_c,{first},{hour(12)},-3.5
+    Oslo,temperature_c,{first},{hour(18)},-4
+    Oslo,temperature_c,{first},{hour(24)},-5
+    Oslo,temperature_c,{second},{hour(0)},-1.5
+    Oslo,temperature_c,{second},{hour(3)},-2.25
+    Oslo,temperature_c,{second},{hour(6)},NaN
+    Oslo,temperature_c,{second},{hour(9)},
+    Oslo,temperature_c,{second},{hour(12)},1
+    Oslo,temperature_c,{second},{hour(12)},2
+    Oslo,temperature_c,{second},{hours(15, 21)},7
+    Oslo,temperature_c,{third},{hour(18)},9
+    Oslo,temperature_c,{third},{hour(21)},8
+    Bergen,temperature_c,{second},{hour(1)},4
+    """
+  expect_outlook(rows, "temperature_c", thursday, "--kind readings", [
+    (hour(0), "found,-1.5,{second}"),
+    (hour(3), "found,-2.25,{second}"),
+    (hour(6), "found,-2,{first}"),
+    (hour(12), "conflict,,{second}"),
+    (hour(18), "found,-4,{first}"),
+  ])
+}
+
+test "an outlook with no readings has one unavailable row, for its start" with scenarios {
+  (row, status) = each(
+    ("Oslo,temperature_c,{third},{noon},-3.5", "nothing_issued"),
+    ("Oslo,temperature_c,{first},{hour(24)},-3.5", "not_covered"),
+  )
+  expect_outlook(row, "temperature_c", thursday, "--kind readings", [(hour(0), "{status},,")])
+}
+
+test "an outlook refuses a bad window or kind, and names the option" with scenarios {
+  with_tool(() => {
+    expect run_outlook("x", noon, "--kind readings")
+      == refused("--window: expected a period, as START/END")
+    expect run_outlook("x", "{noon}/{each(noon, monday)}", "--kind readings")
+      == refused("--window: a period has to end after it starts")
+    expect run_outlook("x", thursday, "--kind sums")
+      == refused("--kind has to be one of readings (see --help)")
+    expect run_outlook("x", thursday, "") == refused("--kind is needed (see --help)")
+  })
+}
+
+test "an outlook treats names, times, repeats and bad files as ask does" with scenarios {
+  good = "--place Oslo --quantity x --as-of {noon}"
+  mistake = each(
+    "f.csv --place= --quantity x --as-of {noon}",
+    "f.csv --place Oslo --quantity ' ' --as-of {noon}",
+    "f.csv --place Oslo --quantity x --as-of 2027-01-04",
+    "f.csv {good} --as-of {noon}",
+    "f.csv missing.csv {good}",
+    "f.csv bad.csv {good}",
+  )
+  with_tool(() => {
+    write_file("bad.csv", "{header}Oslo,x,{third},{noon},inf\n")
+    asked = run_command("ask {mistake} --valid {thursday}")
+    expect asked.exit_code == 2 and asked.stdout == ""
+    expect run_command("outlook {mistake} --window {thursday} --kind readings") == asked
+  })
+}
+
 // The rest tries drawn files. What's expected is worked out from the drawn moments, and never from
 // their text, so a time that's misread can't be misread on both sides.
 

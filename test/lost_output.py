@@ -15,11 +15,13 @@ for name, count in [("short.csv", 1), ("long.csv", 20_000)]:
         out.write("place,quantity,valid,as_of\n" + f"Oslo,wind,{VALID},{ISSUED}\n" * count)
 
 ASK = f"ask forecasts.csv --place Oslo --valid {VALID} --as-of {ISSUED} --quantity"
+OUTLOOK = f"outlook forecasts.csv --place Oslo --quantity wind --as-of {ISSUED} --kind readings"
 COMMANDS = [
     (f"{ASK} wind", 0),
     (f"{ASK} snow", 1),
     ("replay short.csv forecasts.csv", 0),
     ("replay long.csv forecasts.csv", 0),
+    (f"{OUTLOOK} --window {ISSUED}/{VALID}", 0),
     ("--help", 0),
     ("ask --help", 0),
 ]

@@ -2,13 +2,13 @@
 
 pub module
 
-part proofs/no_hindsight, proofs/any_order
+part outlook, proofs/no_hindsight, proofs/any_order
 
 import sorted { SortedMap }
 import ./amount { Amount, shortest }
 import ./intervals
 import ./issue as issues { Finding, Issue }
-import ./times { ValidTime }
+import ./times { Period, ValidTime }
 
 // One quantity at one place. Names are compared exactly.
 pub data Series { place: Text, quantity: Text }

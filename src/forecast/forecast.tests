@@ -180,3 +180,11 @@ test "a disputed interval isn't gone around, and is harmless off the shortest wa
     == :unavailable(:conflict(hour(0)))
   expect is_found(index_of(halves + [(0, over(0, 6), 4)]).ask(over(0, 12), 0), 3, issued: 0)
 }
+
+test "an outlook pairs each of its queries with that query's answer" {
+  index = index_of([(1, at(12), 5), (0, at(6), 3), (2, at(9), 4)])
+  window = Period { start: hour(0), end: hour(24) }
+  rows = index.outlook(OutlookQuery { series: oslo(), window, as_of: hour(1), kind: :readings })
+  expect rows.map(row => row.query.valid) == [at(6), at(12)]
+  expect is_found(rows[0].answer, 3, issued: 0) and is_found(rows[1].answer, 5, issued: 1)
+}

@@ -129,6 +129,16 @@ pub fn Issue.find(self, valid: ValidTime) -> Finding {
   }
 }
 
+// Returns the instants in the window that have a reading, disputed or not, in any order.
+pub fn Issue.readings_in(self, window: Period) -> List<Moment> {
+  var moments = List<Moment>()
+  for valid, _ in @statements {
+    if valid is :at(moment) and window.start <= moment < window.end { moments.push(moment) }
+  }
+
+  moments
+}
+
 fn Issue.reading(self, moment: Moment) -> Finding {
   match @statement(:at(moment)) {
     some(:agreed(amount)) => :found(amount, [])
