@@ -338,6 +338,78 @@ test "an outlook with no readings has one unavailable row, for its start" with s
   expect_outlook(row, "temperature_c", thursday, "--kind readings", [(hour(0), "{status},,")])
 }
 
+test "running totals come out as each step's amount, with a gap at each end" with scenarios {
+  rows = """
+    Oslo,rain_mm,{second},{second}/{hour(-6)},1.9
+    Oslo,rain_mm,{second},{second}/{hour(0)},2.1
+    Oslo,rain_mm,{second},{second}/{hour(6)},2.1
+    Oslo,rain_mm,{second},{second}/{hour(12)},5.3
+    Oslo,rain_mm,{second},{second}/{hour(18)},5.75
+    Oslo,rain_mm,{second},{second}/{hour(24)},8
+    """
+  local_day = "2027-01-07T00:00:00+01:00/2027-01-08T00:00:00+01:00"
+  expect_outlook(rows, "rain_mm", local_day, "--kind totals", [
+    (hours(-1, 0), "not_covered,,"),
+    (hours(0, 6), "found,0,{second}"),
+    (hours(6, 12), "found,3.2,{second}"),
+    (hours(12, 18), "found,0.45,{second}"),
+    (hours(18, 23), "not_covered,,"),
+  ])
+}
+
+test "an outlook's totals go on through a conflict, an older issue and a gap" with scenarios {
+  rows = """
+    Oslo,rain_mm,{first},{hours(0, 12)},1
+    Oslo,rain_mm,{first},{hours(12, 24)},2
+    Oslo,rain_mm,{first},{hours(36, 48)},4
+    Oslo,rain_mm,{second},{hours(0, 6)},0.1
+    Oslo,rain_mm,{second},{hours(6, 12)},0.2
+    Oslo,rain_mm,{second},{hours(6, 12)},0.3
+    Oslo,rain_mm,{second},{hours(12, 18)},NA
+    Oslo,rain_mm,{second},{hours(18, 24)},0.4
+    Oslo,rain_mm,{second},{hours(27, 33)},
+    Oslo,rain_mm,{second},{hour(30)},6
+    Oslo,rain_mm,{third},{hours(0, 3)},5
+    Oslo,rain_mm,{third},{hours(24, 30)},7
+    """
+  expect_outlook(rows, "rain_mm", hours(0, 48), "--kind totals", [
+    (hours(0, 6), "found,0.1,{second}"),
+    (hours(6, 12), "conflict,,{second}"),
+    (hours(12, 24), "found,2,{first}"),
+    (hours(24, 36), "not_covered,,"),
+    (hours(36, 48), "found,4,{first}"),
+  ])
+}
+
+test "the newest issue that can total within the window decides a row's end" with scenarios {
+  rows = """
+    Oslo,rain_mm,{first},{hours(0, 6)},1
+    Oslo,rain_mm,{first},{hours(6, 12)},2
+    Oslo,rain_mm,{first},{hours(12, 18)},3
+    Oslo,rain_mm,{first},{hours(18, 24)},4
+    Oslo,rain_mm,{first},{hours(24, 30)},5
+    Oslo,rain_mm,{second},{hours(0, 12)},1.5
+    Oslo,rain_mm,{second},{hours(6, 18)},2.5
+    Oslo,rain_mm,{second},{hours(12, 24)},3.5
+    Oslo,rain_mm,{second},{hours(18, 30)},4.5
+    Oslo,rain_mm,{second},{hours(24, 36)},5.5
+    """
+  expect_outlook(rows, "rain_mm", hours(0, 30), "--kind totals", [
+    (hours(0, 12), "found,1.5,{second}"),
+    (hours(12, 24), "found,3.5,{second}"),
+    (hours(24, 30), "found,5,{first}"),
+  ])
+}
+
+test "with no totals out, the whole window is one gap" with scenarios {
+  (row, status) = each(
+    ("Oslo,rain_mm,{third},{morning},1", "nothing_issued"),
+    ("Oslo,rain_mm,{first},{noon},1", "not_covered"),
+    ("Oslo,rain_mm,{first},{hours(12, 25)},1", "not_covered"),
+  )
+  expect_outlook(row, "rain_mm", thursday, "--kind totals", [(thursday, "{status},,")])
+}
+
 test "an outlook refuses a bad window or kind, and names the option" with scenarios {
   with_tool(() => {
     expect run_outlook("x", noon, "--kind readings")
@@ -345,7 +417,7 @@ test "an outlook refuses a bad window or kind, and names the option" with scenar
     expect run_outlook("x", "{noon}/{each(noon, monday)}", "--kind readings")
       == refused("--window: a period has to end after it starts")
     expect run_outlook("x", thursday, "--kind sums")
-      == refused("--kind has to be one of readings (see --help)")
+      == refused("--kind has to be one of readings, totals (see --help)")
     expect run_outlook("x", thursday, "") == refused("--kind is needed (see --help)")
   })
 }

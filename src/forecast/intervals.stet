@@ -195,6 +195,38 @@ fn Intervals.ways_on(self, moment: Moment, goal: Moment) -> List<Moment> {
   here.sorted()
 }
 
+// For each moment that starts a period which can be covered and lies in the window, returns the
+// earliest end of such a period. The intervals that cover it may lie outside the window.
+pub fn Intervals.earliest_ends(self, window: Period) -> Map<Moment, Moment> {
+  var ends = Map<Moment, Moment>(), done = Set<Moment>()
+  for moment, _ in @other_ends {
+    if not window.start <= moment < window.end or done.has(moment) { continue }
+
+    // A route joins any two moments of a group, and none leads out of it.
+    group = @reachable_from(moment).filter(other => window.start <= other <= window.end).sorted()
+    for at in 1..group.size { ends[group[at - 1]] = group[at] }
+    done.extend(group)
+  }
+
+  ends
+}
+
+// Returns every moment that a route from this one leads to, including itself, once each.
+fn Intervals.reachable_from(self, origin: Moment) -> List<Moment> {
+  var moments: List<Moment> = [origin], reached = Set.of([origin]), done = 0
+  while done < moments.size {
+    if @other_ends.get(moments[done]) is some(others) {
+      for other in others {
+        if reached.add(other) { moments.push(other) }
+      }
+    }
+
+    done += 1
+  }
+
+  moments
+}
+
 fn step_between(from: Moment, to: Moment) -> Step {
   require from != to
 

@@ -47,3 +47,13 @@ test "a tie isn't decided by the order of adding" {
   expect covering(published, 0, 12) == "+0..4 +4..12"
   expect covering(published.reversed(), 0, 12) == "+0..4 +4..12"
 }
+
+test "the earliest end may be reached by intervals that lie outside the window" {
+  var intervals = Intervals.new()
+  for (first, last) in [(0, 4), (0, 20), (8, 20), (4, 10), (5, 11)] {
+    intervals.add(hours(first, last))
+  }
+
+  ends = intervals.earliest_ends(hours(4, 10)).map((start, end) => (hour_of(start), hour_of(end)))
+  expect ends.sorted() == [(4, 8), (8, 10)]
+}

@@ -139,6 +139,12 @@ pub fn Issue.readings_in(self, window: Period) -> List<Moment> {
   moments
 }
 
+// For each moment from which the issue can total to a later one in the window, returns the earliest
+// of those. Only times count, so a disputed interval does too.
+pub fn Issue.earliest_ends(self, window: Period) -> Map<Moment, Moment> {
+  @intervals.earliest_ends(window)
+}
+
 fn Issue.reading(self, moment: Moment) -> Finding {
   match @statement(:at(moment)) {
     some(:agreed(amount)) => :found(amount, [])

@@ -2,7 +2,7 @@
 // chooses its valid times. Each is then answered like any other query.
 part of forecast
 
-pub type Kind = readings
+pub type Kind = readings | totals
 
 // Asks for the whole outlook over `window`, as it stood at the moment `as_of`.
 pub data OutlookQuery { series: Series, window: Period, as_of: Moment, kind: Kind }
@@ -22,6 +22,7 @@ pub fn Index.outlook_queries(self, outlook: OutlookQuery) -> List<Query> {
 fn Index.valid_times(self, outlook: OutlookQuery) -> List<ValidTime> {
   match outlook.kind {
     :readings => @reading_times(outlook).map(moment => ValidTime.at(moment))
+    :totals => @total_periods(outlook).map(period => ValidTime.over(period))
   }
 }
 
@@ -35,4 +36,44 @@ fn Index.reading_times(self, outlook: OutlookQuery) -> List<Moment> {
   }
 
   if moments.is_empty() { [outlook.window.start] } else { moments.keys().sorted() }
+}
+
+// Returns periods that follow one another through the window. Those that no issue can total are
+// gaps.
+fn Index.total_periods(self, outlook: OutlookQuery) -> List<Period> {
+  offers = @newest_offers(outlook)
+  var periods = List<Period>(), start = outlook.window.start
+  while start < outlook.window.end {
+    end = row_end(offers, start) else outlook.window.end
+    periods.push(Period { start, end })
+    start = end
+  }
+
+  periods
+}
+
+// Where a row would end, and the issue that says so.
+data Offer { issued: Moment, end: Moment }
+
+// For each moment from which some issue can total within the window, returns the newest one's
+// offer.
+fn Index.newest_offers(self, outlook: OutlookQuery) -> SortedMap<Moment, Offer> {
+  var offers = SortedMap<Moment, Offer>.new()
+  history = @histories.get(outlook.series) else return offers
+  for issued, issue in history.issues {
+    if outlook.as_of < issued { continue }
+    for start, end in issue.earliest_ends(outlook.window) {
+      if offers.get(start) is some(other) and issued < other.issued { continue }
+      _ = offers.put(start, Offer { issued, end })
+    }
+  }
+
+  offers
+}
+
+// A row ends where its offer does, or else is a gap up to the next offer, if there is one.
+fn row_end(offers: SortedMap<Moment, Offer>, start: Moment) -> Moment? {
+  if offers.get(start) is some(offer) { return offer.end }
+  var later = offers.iter().greater_than(start)
+  later.next()?.key
 }
