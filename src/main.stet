@@ -4,7 +4,9 @@ import io
 import system
 import ./forecast/forecast { Forecast, Index, Kind, OutlookQuery, Query, Reason, Series }
 import ./forecast/tables
-import ./forecast/times { ValidTime, format_moment, parse_moment, parse_valid_time }
+import ./forecast/times {
+  Spacing, ValidTime, format_moment, parse_moment, parse_step, parse_valid_time,
+}
 
 // Looks up weather forecasts as they were known at a past moment.
 type Command =
@@ -28,6 +30,7 @@ data Outlook {
   window: Text,  // the period to list, which doesn't include its end
   as_of: Text,   // ignore everything that was issued after this time
   kind: Kind,    // whether to list values at instants, or over periods
+  step: Text?,   // give a row for each step from the window's start, such as 30m or 24h
 }
 
 Command is cli.Cli
@@ -44,7 +47,8 @@ Outlook is cli.Cli {
   quantity as "--quantity NAME",
   window as "--window START/END",
   as_of as "--as-of TIME",
-  kind as "--kind"
+  kind as "--kind",
+  step as "--every STEP"
 }
 
 // A mistake in the command line or in a file.
@@ -115,11 +119,11 @@ fn replay(query_file: cli.File, files: [cli.File]) -> u8 {
 fn outlook(files: [cli.File], options: Outlook) -> u8 {
   :over(window) = valid_time_option("--window", options.window)
     else fail bad_option("--window", "expected a period, as START/END")
-  wanted = OutlookQuery {
-    series: Series { place: options.place, quantity: options.quantity },
-    window,
-    as_of: moment_option("--as-of", options.as_of),
-    kind: options.kind,
+  as_of = moment_option("--as-of", options.as_of)
+  step = options.step.map(text => step_option("--every", text))
+  series = Series { place: options.place, quantity: options.quantity }
+  wanted = OutlookQuery(series, window, as_of, options.kind, step) catch e {
+    fail bad_option("--every", "{e}")
   }
 
   index = load(files)
@@ -145,6 +149,10 @@ fn moment_option(option: Str, text: Str) -> Moment {
 
 fn valid_time_option(option: Str, text: Str) -> ValidTime {
   parse_valid_time(text) catch e { fail bad_option(option, e.message) }
+}
+
+fn step_option(option: Str, text: Str) -> Spacing {
+  parse_step(text) catch e { fail bad_option(option, e.message) }
 }
 
 fn bad_option(option: Str, problem: Str) -> BadInput { BadInput { message: "{option}: {problem}" } }

@@ -410,6 +410,67 @@ test "with no totals out, the whole window is one gap" with scenarios {
   expect_outlook(row, "rain_mm", thursday, "--kind totals", [(thursday, "{status},,")])
 }
 
+test "a fixed step gives daily totals, and cuts the last one short" with scenarios {
+  rows = """
+    Oslo,rain_mm,{first},{first}/{hour(0)},2
+    Oslo,rain_mm,{first},{first}/{hour(24)},5
+    Oslo,rain_mm,{first},{first}/{hour(48)},5.5
+    Oslo,rain_mm,{first},{first}/{hour(72)},9
+    Oslo,rain_mm,{first},{first}/{hour(84)},9.25
+    Oslo,rain_mm,{second},{hours(0, 12)},0.1
+    Oslo,rain_mm,{second},{hours(12, 24)},0.2
+    Oslo,rain_mm,{second},{hours(24, 36)},7
+    """
+  expect_outlook(rows, "rain_mm", hours(0, 84), "--kind totals --every 24h", [
+    (hours(0, 24), "found,0.3,{second}"),
+    (hours(24, 48), "found,0.5,{first}"),
+    (hours(48, 72), "found,3.5,{first}"),
+    (hours(72, 84), "found,0.25,{first}"),
+  ])
+}
+
+test "a fixed step alone chooses the readings, even unavailable ones" with scenarios {
+  rows = """
+    Oslo,temperature_c,{first},{hour(12)},-3.5
+    Oslo,temperature_c,{first},{hour(18)},-4
+    Oslo,temperature_c,{first},{hour(60)},2
+    Oslo,temperature_c,{first},{hour(84)},3
+    Oslo,temperature_c,{second},{hour(12)},-1.5
+    Oslo,temperature_c,{third},{hour(36)},0
+    """
+  expect_outlook(rows, "temperature_c", hours(12, 84), "--kind readings --every 1440m", [
+    (hour(12), "found,-1.5,{second}"),
+    (hour(36), "not_covered,,"),
+    (hour(60), "found,2,{first}"),
+  ])
+}
+
+test "a step that's longer than the window gives one row, however long it is" with scenarios {
+  step = each("25h", "9223372036854775807m", "{"9".repeat(40)}h")
+  (kind, valid, answer) =
+    each(("totals", thursday, "found,3,{first}"), ("readings", hour(0), "not_covered,,"))
+  rows = "Oslo,x,{first},{morning},1\nOslo,x,{first},{evening},2"
+  expect_outlook(rows, "x", thursday, "--kind {kind} --every {step}", [(valid, answer)])
+}
+
+test "a step that would give too many rows is refused, before any file is read" with scenarios {
+  window = "{hour(0)}/2027-03-17T10:41:00Z"
+  with_tool(() => {
+    write_file("f.csv", each("{header}Oslo,x,{third},{noon},-3.5\n", "not a table"))
+    expect run_outlook("x", window, "--kind {each("readings", "totals")} --every 1m")
+      == refused("--every: that step would give more than 100,000 rows")
+  })
+}
+
+test "an outlook refuses a bad or repeated step, and names the option" with scenarios {
+  with_tool(() => {
+    expect run_outlook("x", thursday, "--kind totals --every {each("0m", "1d", "-5m", "''")}")
+      == refused("--every: expected minutes or hours above zero, such as 30m or 24h")
+    expect run_outlook("x", thursday, "--kind totals --every 1h --every 1h")
+      == refused("--every was given twice (see --help)")
+  })
+}
+
 test "an outlook refuses a bad window or kind, and names the option" with scenarios {
   with_tool(() => {
     expect run_outlook("x", noon, "--kind readings")

@@ -8,7 +8,7 @@ import sorted { SortedMap }
 import ./amount { Amount, shortest }
 import ./intervals
 import ./issue as issues { Finding, Issue }
-import ./times { Period, ValidTime }
+import ./times { Period, Spacing, ValidTime }
 
 // One quantity at one place. Names are compared exactly.
 pub data Series { place: Text, quantity: Text }

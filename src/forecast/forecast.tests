@@ -1,5 +1,5 @@
 import random
-import ./times { Period }
+import ./times { Period, parse_step }
 
 // These tests count time in hours.
 fn hour(n: Int) -> Moment { Moment.epoch() + n * 1h }
@@ -184,7 +184,23 @@ test "a disputed interval isn't gone around, and is harmless off the shortest wa
 test "an outlook pairs each of its queries with that query's answer" {
   index = index_of([(1, at(12), 5), (0, at(6), 3), (2, at(9), 4)])
   window = Period { start: hour(0), end: hour(24) }
-  rows = index.outlook(OutlookQuery { series: oslo(), window, as_of: hour(1), kind: :readings })
+  rows = index.outlook(OutlookQuery(oslo(), window, as_of: hour(1), kind: :readings))
   expect rows.map(row => row.query.valid) == [at(6), at(12)]
   expect is_found(rows[0].answer, 3, issued: 0) and is_found(rows[1].answer, 5, issued: 1)
+}
+
+test "a step may give 100,000 rows, and not one more" {
+  kind = each(Kind.all)
+  most = OutlookQuery(oslo(), Period { start: hour(0), end: hour(100_000) }, hour(0), kind, 1h)
+  expect Index.new().outlook_queries(most).size == 100_000
+
+  longer = Period { start: hour(0), end: hour(100_000) + 1us }
+  expect OutlookQuery(oslo(), longer, hour(0), kind, 1h) fails TooManyRows {}
+}
+
+test "the longest step spans the longest window" {
+  longest = parse_step("{"9".repeat(30)}h")
+  window = Period { start: hour(0) - longest, end: hour(0) + longest }
+  queries = Index.new().outlook_queries(OutlookQuery(oslo(), window, hour(0), :totals, longest))
+  expect queries.map(query => query.valid) == [:over(window)]
 }

@@ -5,7 +5,38 @@ part of forecast
 pub type Kind = readings | totals
 
 // Asks for the whole outlook over `window`, as it stood at the moment `as_of`.
-pub data OutlookQuery { series: Series, window: Period, as_of: Moment, kind: Kind }
+pub type OutlookQuery {
+  pub readonly series: Series,
+  pub readonly window: Period,
+  pub readonly as_of: Moment,
+  pub readonly kind: Kind,
+  pub readonly step: Spacing?,
+}
+
+pub const most_stepped_rows = 100_000
+
+pub data TooManyRows {}
+
+pub TooManyRows is Shown {
+  fn text(self) -> Text {
+    "that step would give more than {most_stepped_rows.with_commas()} rows"
+  }
+}
+
+// With a step, that alone chooses the valid times. Otherwise the issues that were out do.
+pub fn OutlookQuery.new(
+  take series: Series,
+  window: Period,
+  as_of: Moment,
+  kind: Kind,
+  step: Spacing? = none,
+) -> OutlookQuery fails TooManyRows {
+  if step is some(length) and length * most_stepped_rows < window.end - window.start {
+    fail TooManyRows {}
+  }
+
+  OutlookQuery { series, window, as_of, kind, step }
+}
 
 pub data OutlookRow { query: Query, answer: Answer }
 
@@ -20,10 +51,24 @@ pub fn Index.outlook_queries(self, outlook: OutlookQuery) -> List<Query> {
 }
 
 fn Index.valid_times(self, outlook: OutlookQuery) -> List<ValidTime> {
-  match outlook.kind {
-    :readings => @reading_times(outlook).map(moment => ValidTime.at(moment))
-    :totals => @total_periods(outlook).map(period => ValidTime.over(period))
+  match (outlook.kind, outlook.step) {
+    (:readings, none) => @reading_times(outlook).map(moment => ValidTime.at(moment))
+    (:totals, none) => @total_periods(outlook).map(period => ValidTime.over(period))
+    (:readings, some(step)) => split(outlook.window, step).map(period => ValidTime.at(period.start))
+    (:totals, some(step)) => split(outlook.window, step).map(period => ValidTime.over(period))
   }
+}
+
+// Returns a period for each step through the window. The last may be cut short.
+fn split(window: Period, step: Spacing) -> List<Period> {
+  var periods = List<Period>(), start = window.start
+  while start < window.end {
+    end = min(start + step, window.end)
+    periods.push(Period { start, end })
+    start = end
+  }
+
+  periods
 }
 
 // Returns each instant in the window at which some issue has a reading, or else the window's start.

@@ -24,10 +24,14 @@ pub fn ValidTime.end(self) -> Moment {
   }
 }
 
+// The fixed time from one row of an outlook to the next.
+pub type Spacing = Duration where it > 0s
+
 pub table TimeError | message: Str {
   not_a_time        | "expected a time with its zone, such as 2027-01-04T06:00:00Z"
   too_fine          | "a time can't be finer than a microsecond, or be a leap second"
   backward_period   | "a period has to end after it starts"
+  not_a_step        | "expected minutes or hours above zero, such as 30m or 24h"
 }
 
 // Reads an RFC 3339 time with any offset.
@@ -104,6 +108,15 @@ pub fn parse_valid_time(text: Str) -> ValidTime fails TimeError {
   end = parse_moment(second else return :at(start))
   if end <= start { fail TimeError.backward_period }
   :over(Period { start, end })
+}
+
+// Reads a step such as 30m or 24h. One that's too long for a Duration becomes the longest Duration,
+// which gives the same rows, since no window is longer.
+pub fn parse_step(text: Str) -> Spacing fails TimeError {
+  unit = if text.ends_with("m") { 1m } else if text.ends_with("h") { 1h } else { fail :not_a_step }
+  count = text.bytes[..text.size - 1].parse_size_clamped() else fail :not_a_step
+  if count == 0 { fail :not_a_step }
+  unit * count
 }
 
 // Writes a time in UTC, with a fraction of a second only if it has one. A year outside 0 to 9999

@@ -41,6 +41,17 @@ test "a library caller's moment past the year 9999 is printed as itself" {
   expect format_moment(Moment.from_seconds(400_000_000_000)) == "+014645-06-30T15:06:40Z"
 }
 
+test "a step is digits and then m or h" {
+  expect parse_step(each("90m", "090m", "{"0".repeat(40)}90m")) == 90m
+  expect parse_step("24h") == 24h
+}
+
+test "any other step is refused" {
+  text = each("", "m", "30", "0m", "00h", "+1h", "-1h", "1.5h", "1H", "1s", "1h30m", "1hm", "1 h")
+  expect parse_step(text) fails :not_a_step
+  expect parse_step(each(" 1h", "1h ", "1_0m", "1e3m", "١h", "1é")) fails :not_a_step
+}
+
 // The tests below spell drawn times by their own calendar, which shares nothing with std's.
 
 type Year = Int where 1 <= it <= 9998  // Any offset keeps these within RFC 3339's years.
