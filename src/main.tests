@@ -643,12 +643,15 @@ fn draw_row(issued: Moment, number: Int?, edit rng: random.Rng) -> Text {
   "{series},{spell(issued, edit rng)},{valid},{spell_value(number, edit rng)}\n"
 }
 
-// Returns all that both commands say of every valid time, as of Monday.
+// Returns all that the commands say of every valid time, as of Monday.
 fn everything_said(rows: [Text]) -> List<CommandResult> {
   queries = valid_times().map(valid => "Oslo,x,{valid},{monday}\nBergen,x,{valid},{monday}\n")
   write_file("f.csv", header + rows.join(""))
   write_file("q.csv", "place,quantity,valid,as_of\n" + queries.join(""))
-  [run_command("replay q.csv f.csv")] + valid_times().map(valid => run_ask("x", valid, monday))
+  outlook = "outlook f.csv --place Oslo --quantity x --window {thursday} --as-of {monday}"
+  [run_command("replay q.csv f.csv")]
+    + valid_times().map(valid => run_ask("x", valid, monday))
+    + Kind.all.map(kind => run_command("{outlook} --kind {kind.name}"))
 }
 
 test "adding missing values or later issues changes nothing printed" (seed: u32) with scenarios {
@@ -675,5 +678,61 @@ test "adding missing values or later issues changes nothing printed" (seed: u32)
       rng.shuffle(edit rows)
       expect everything_said(rows) == expected
     }
+  })
+}
+
+// These are around noon. Some are a microsecond apart.
+fn draw_period(edit rng: random.Rng) -> (Moment, Moment) {
+  var moments = List.filled_by(12, n => parse_moment(noon) + (n / 2) * 50m + (n % 2) * 1us)
+  rng.shuffle(edit moments)
+  (min(moments[0], moments[1]), max(moments[0], moments[1]))
+}
+
+test "drawn outlooks fill their window, and replay to the same text" (seed: u32) with scenarios {
+  var rng = random.new(u64(seed))
+  as_of = spell(draw_moment(edit rng), edit rng)
+  rows = List.filled_by(rng.below(40), _ => {
+    issued = [first, in_utc(draw_moment(edit rng)), "2026-12-01T00:00:00Z"][rng.below(3)]
+    (from, to) = draw_period(edit rng)
+    valid = spell(from, edit rng) + if rng.below(4) == 0 { "" } else { "/{spell(to, edit rng)}" }
+    "Oslo,x,{issued},{valid},{spell_value(draw_number(edit rng), edit rng)}\n"
+  })
+
+  (start, end) = draw_period(edit rng)
+  window = "{spell(start, edit rng)}/{spell(end, edit rng)}"
+  outlook = "outlook f.csv --place Oslo --quantity x --window {window} --as-of {as_of}"
+  with_tool(() => {
+    write_file("f.csv", header + rows.join(""))
+    for kind in Kind.all {
+      for step in ["", "--every {1 + rng.below(12)}0m"] {
+        printed = run_command("{outlook} --kind {kind.name} {step}")
+        write_file("q.csv", printed.stdout)
+        expect printed.exit_code == 0 and run_command("replay q.csv f.csv") == printed
+        if kind == :totals { expect_to_fill(printed.stdout, start, end) }
+      }
+    }
+  })
+}
+
+fn expect_to_fill(printed: Str, start: Moment, end: Moment) {
+  var reached = start
+  for line in printed.lines()[1..] {
+    :over(period) = parse_valid_time(line.split(',').list()[2]) else panic("a total has a period")
+    expect period.start == reached
+    reached = period.end
+  }
+
+  expect reached == end
+}
+
+test "an outlook replays to the same text, whatever its names hold" with scenarios {
+  name = each("Oslo, Blindern", `"Oslo"`, " Oslo ", "a\nb", "a\r\nb", "a\r", "=1", "#", "\u{feff}ø")
+  cell = "\"{name.replace("\"", "\"\"")}\""
+  names = shlex.join(["--place", name, "--quantity", name])
+  with_tool(() => {
+    write_file("f.csv", "{header}{cell},{cell},{first},{morning},1\n")
+    printed = run_command("outlook f.csv {names} --window {thursday} --as-of {noon} --kind totals")
+    write_file("q.csv", printed.stdout)
+    expect printed.stdout.contains(",found,1,") and run_command("replay q.csv f.csv") == printed
   })
 }

@@ -2,7 +2,7 @@
 // of rows, and finds totals by trying every way to add, subtract or leave out each interval.
 import random
 import ./amount { Amount }
-import ./forecast { Answer, Index, Query, Series, Value }
+import ./forecast { Answer, Index, Kind, OutlookQuery, Query, Series, Value }
 import ./times { Period, ValidTime }
 
 // The world is small, so that rows often meet. Times are in hours.
@@ -72,6 +72,55 @@ fn times_counted(span: Span, hour: Int) -> Int {
   if span.start <= hour < span.end { 1 } else { 0 }
 }
 
+// An outlook's rows are chosen from `known`, which has the rows of one source that were out.
+
+fn modeled_readings(known: [Row], window: Span) -> List<Span> {
+  instants = instants_in(window).filter(instant => known.any(row => row.span == instant))
+  if instants.is_empty() { [Span { start: window.start, end: window.start }] } else { instants }
+}
+
+fn instants_in(window: Span) -> List<Span> {
+  spans_up_to(4).filter(span => span.start == span.end and window.start <= span.start < window.end)
+}
+
+// Returns each period that an issue can total, with the issue's hour.
+fn possible_totals(known: [Row]) -> List<(Int, Span)> {
+  var totals = List<(Int, Span)>()
+  for issued in 0..3 {
+    issue = known.filter(row => row.issued == issued)
+    for span in spans_up_to(4) {
+      if span.start < span.end and covers_of(issue, span).size > 0 { totals.push((issued, span)) }
+    }
+  }
+
+  totals
+}
+
+fn modeled_totals(possible: [(Int, Span)], window: Span) -> List<Span> {
+  in_time = possible.filter(((_, span)) => span.end <= window.end)
+  var spans = List<Span>(), start = window.start
+  while start < window.end {
+    from_start = in_time.filter(((_, span)) => span.start == start)
+    ends = if from_start.map(((issued, _)) => issued).max() is some(newest) {
+      from_start.filter(((issued, _)) => issued == newest).map(((_, span)) => span.end)
+    } else {
+      in_time.map(((_, span)) => span.start).filter(hour => hour > start)
+    }
+
+    end = ends.min() else window.end
+    spans.push(Span { start, end })
+    start = end
+  }
+
+  spans
+}
+
+fn modeled_steps(window: Span, kind: Kind, step: Int) -> List<Span> {
+  instants = instants_in(window).filter(instant => (instant.start - window.start) % step == 0)
+  if kind == :readings { return instants }
+  instants.map(instant => Span { ..instant, end: min(instant.start + step, window.end) })
+}
+
 // The rest translates between the model and the library.
 
 fn moment(hour: Int) -> Moment { Moment.epoch() + hour * 1h }
@@ -138,6 +187,31 @@ fn expect_as_modeled(rows: [Row], source: Source, as_of: Int) {
   }
 }
 
+// Tries every window, of both kinds, with no step and with each step up to one that's too long.
+fn expect_outlooks_as_modeled(rows: [Row], source: Source, as_of: Int) {
+  index = index_of(rows)
+  known = rows.filter(row => row.source == source and row.issued <= as_of)
+  possible = possible_totals(known)
+  for window in spans_up_to(4) {
+    :over(period) = window.valid() else continue
+    var cases: List<(Kind, Duration?, List<Span>)> = [
+      (:readings, none, modeled_readings(known, window)),
+      (:totals, none, modeled_totals(possible, window)),
+    ]
+    for kind in Kind.all {
+      for step in 1..=5 {
+        cases.push((kind, step * 1h, modeled_steps(window, kind, step)))
+      }
+    }
+
+    for (kind, step, spans) in cases {
+      outlook = index.outlook(OutlookQuery(source.series(), period, moment(as_of), kind, step))
+      expect outlook.map(row => (row.query.valid, row.answer))
+        == spans.map(span => (span.valid(), ask(index, source, span, as_of)))
+    }
+  }
+}
+
 // Generated lists are mostly short, so this makes one in which issues have several rows each.
 fn busy_rows(seed: u32) -> List<Row> {
   var rng = random.new(u64(seed)), rows = List<Row>()
@@ -160,6 +234,16 @@ test "answers from busy issues agree with the model" (seed: u32, as_of: IssueHou
   expect_as_modeled(busy_rows(seed), :oslo_rain, as_of)
 }
 
+test "outlooks agree with the model" (rows: List<Row>, source: Source, as_of: IssueHour) {
+  set_time_limit(120s)
+  expect_outlooks_as_modeled(rows, source, as_of)
+}
+
+test "outlooks of busy issues agree with the model" (seed: u32, as_of: IssueHour) {
+  set_time_limit(120s)
+  expect_outlooks_as_modeled(busy_rows(seed), :oslo_rain, as_of)
+}
+
 test "every set of intervals within three hours agrees with the model" {
   periods = spans_up_to(3).filter(span => span.start < span.end)
   chosen = each(0..64)
@@ -171,6 +255,7 @@ test "every set of intervals within three hours agrees with the model" {
   }
 
   expect_as_modeled(rows, :oslo_rain, 0)
+  expect_outlooks_as_modeled(rows, :oslo_rain, 0)
 }
 
 test "later issues, repeats and the order of loading change nothing" (seed: u32, as_of: IssueHour) {
