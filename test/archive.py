@@ -1,5 +1,5 @@
 #!/usr/bin/env python3
-"""Replays 40,000 queries against ten years of six-hourly issues, which hold 1.2 million values."""
+"""Runs 40,000 queries and whole outlooks on ten years of six-hourly issues, 1.2 million values."""
 import datetime
 import os
 import random
@@ -44,3 +44,36 @@ lines = subprocess.run(command, check=True, capture_output=True, text=True).stdo
 assert len(lines) == len(rows) + 1, f"{len(lines)} lines for {len(rows)} queries"
 for line, (query, answer) in zip(lines[1:], rows):
     assert line == f"{query},{answer}", f"expected {answer} in {line}"
+
+
+def check_outlook(quantity, options, rows):
+    """Each row is a valid time and its answer. The window is the whole archive."""
+    series, as_of = f"Oslo,{quantity}", TIMES[HOURS]
+    command = [os.environ["PROGRAM"], "outlook", "forecasts.csv", "--place", "Oslo"]
+    command += ["--quantity", quantity, "--window", f"{TIMES[0]}/{TIMES[-1]}", "--as-of", as_of]
+    done = subprocess.run(command + options.split(), check=True, capture_output=True, timeout=60)
+    expected = [f"{series},{valid},{as_of},{answer}" for valid, answer in rows]
+    assert done.stdout.decode().splitlines()[1:] == expected, f"{options}: wrong rows"
+
+
+LAST_ISSUE = HOURS - 6
+LAST_HOUR = LAST_ISSUE + LEADS[-1]
+
+
+def reading(hour):
+    issued = min(hour - 6, LAST_ISSUE)
+    is_found = hour % 6 == 0 and 0 < hour <= LAST_HOUR
+    return TIMES[hour], f"found,{hour - issued}.5,{TIMES[issued]}" if is_found else "not_covered,,"
+
+
+def total(start, end):
+    issued = min(start, LAST_ISSUE)
+    found = f"found,{issued * (end - start)},{TIMES[issued]}"
+    return f"{TIMES[start]}/{TIMES[end]}", found if end <= LAST_HOUR else "not_covered,,"
+
+
+END = len(TIMES) - 1
+check_outlook("temperature", "--kind readings", map(reading, range(6, END, 6)))
+check_outlook("temperature", "--kind readings --every 1h", map(reading, range(END)))
+check_outlook("rain", "--kind totals", [total(h, h + 6) for h in range(0, END, 6)])
+check_outlook("rain", "--kind totals --every 24h", [total(h, h + 24) for h in range(0, END, 24)])
