@@ -26,16 +26,38 @@ Build it with `stet build`, which writes tmp/main.
     Oslo,rain_mm,2027-01-07T12:00:00Z,2027-01-05T09:00:00Z,not_covered,,
     Oslo,temperature_c,2027-01-07T12:00:00Z,2027-01-03T09:00:00Z,nothing_issued,,
 
-Both take any number of forecast files. An issue counts from the very moment that it's issued. The
+    $ tmp/main outlook examples/forecasts.csv --place Oslo --quantity rain_mm --kind totals \
+        --window 2027-01-07T00:00:00Z/2027-01-09T00:00:00Z --as-of 2027-01-05T09:00:00Z
+    place,quantity,valid,as_of,status,value,issued
+    Oslo,rain_mm,2027-01-07T00:00:00Z/2027-01-07T12:00:00Z,2027-01-05T09:00:00Z,found,0.1,2027-01-05T06:00:00Z
+    Oslo,rain_mm,2027-01-07T12:00:00Z/2027-01-08T00:00:00Z,2027-01-05T09:00:00Z,found,0.2,2027-01-05T06:00:00Z
+    Oslo,rain_mm,2027-01-08T00:00:00Z/2027-01-09T00:00:00Z,2027-01-05T09:00:00Z,not_covered,,
+
+Each takes any number of forecast files. An issue counts from the very moment that it's issued. The
 exit code is 1 if `ask`'s answer is unavailable, 2 for a bad option or file, and 3 if the output
 can't be written. If its reader has gone, as after `| head`, the command ends quietly by SIGPIPE.
-An unavailable answer in `replay` is just a row, with one of these statuses:
+An unavailable answer in `replay` or `outlook` is just a row, with one of these statuses:
 
 | Status | By the query's moment |
 |-|-|
 | `nothing_issued` | there was no issue for that place and quantity |
 | `not_covered` | no issue had a reading at that instant, or intervals that make up that period |
 | `conflict` | the newest issue that did gave two different numbers where one is needed |
+
+### An outlook's rows
+
+`outlook` chooses valid times in a window, earliest first, and prints what `replay` would for them.
+So its rows may name different issues. Only issues that were out by `--as-of` have a say.
+
+- **`--kind readings`** has a row for each instant at which some issue has a reading, from START up
+  to but not including END. If there's none, it has one unavailable row, for START.
+- **`--kind totals`** has rows that follow one another from START to END. The newest issue that can
+  total from a row's start to a later moment, no later than END, ends the row at the earliest such
+  moment. So running totals come out as the amount in each step. If no issue can, the row is an
+  unavailable gap, up to the next moment from which one can, or to END.
+- **`--every STEP`,** such as `30m` or `24h`, lets the step alone choose the rows, from START. The
+  last total is cut short at END. `24h` is always 24 hours, whatever local clocks do. A step that
+  would give more than 100,000 rows is refused.
 
 ## Files
 
@@ -70,6 +92,12 @@ Everything is held in memory: ten years of six-hourly issues, with 1.2 million v
 takes up to 1.1 GB if each is for a different place. A total that a gap makes unavailable can take
 time in proportion to the issue's intervals, and a sum to its terms times its longest number.
 
+An outlook over all of that archive, or over one issue with 100,000 intervals that are end to end or
+running totals, takes a second or two with loading. Each row costs what its query would. So **a step
+that doesn't fit a long issue's overlapping intervals is slow:** `--every 1h` on 100,000 rolling
+three-hour totals takes minutes, since each row searches the issue in vain. So do rows that each
+need thousands of terms.
+
 ## The library
 
 It's the folder src/forecast, and reaches no files or clock. Add it to a project with
@@ -94,6 +122,10 @@ fn main() {
   }
 }
 ```
+
+`index.outlook(OutlookQuery(series, window, as_of, :totals, step: 24h))` returns an outlook's rows,
+each with its `query` and `answer`. The step may be left out, and making the `OutlookQuery` fails
+with `TooManyRows` if it's too short. `index.outlook_queries` returns just the queries.
 
 The module `tables` reads and writes the CSV files, and `Amount.to_float` gives a float.
 
@@ -131,10 +163,13 @@ printing numbers, `to_float`, printing times, and the command. So it's proved of
 later issues and the order of loading change nothing, but only tested of the command. There, a row
 that can't be read stops every answer, even if it was issued later.
 
-The tests run both commands on drawn files, whose issues have holes, are microseconds apart and are
+Which rows an outlook has is only tested too.
+
+The tests run the commands on drawn files, whose issues have holes, are microseconds apart and are
 spelled in any time zone. They check that adding missing values or later issues changes nothing
-that's printed. They compare the index with a brute-force model, and times with their own calendar.
-Scripts run the built command on the ten-year archive, a full disk and a closed pipe, and check that
-its time keeps in step with the file's size for each usual way of publishing totals.
+that's printed, and that an outlook replays to the same text. They compare the index and its
+outlooks with a brute-force model, and times with their own calendar. Scripts run the built command
+on the ten-year archive, an issue with 100,000 intervals, a full disk and a closed pipe, and check
+that its time keeps in step with the file's size for each usual way of publishing totals.
 
 NOTES.md has the rules that must always hold, and the smaller ones.
