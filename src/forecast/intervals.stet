@@ -198,6 +198,8 @@ fn Intervals.ways_on(self, moment: Moment, goal: Moment) -> List<Moment> {
 // For each moment that starts a period which can be covered and lies in the window, returns the
 // earliest end of such a period. The intervals that cover it may lie outside the window.
 pub fn Intervals.earliest_ends(self, window: Period) -> Map<Moment, Moment> {
+  claim every start, end in result { window.start <= start < end <= window.end }
+
   var ends = Map<Moment, Moment>(), done = Set<Moment>()
   for moment, _ in @other_ends {
     if not window.start <= moment < window.end or done.has(moment) { continue }
@@ -213,6 +215,8 @@ pub fn Intervals.earliest_ends(self, window: Period) -> Map<Moment, Moment> {
 
 // Returns every moment that a route from this one leads to, including itself, once each.
 fn Intervals.reachable_from(self, origin: Moment) -> List<Moment> {
+  claim result.all_distinct(moment => moment)
+
   var moments: List<Moment> = [origin], reached = Set.of([origin]), done = 0
   while done < moments.size {
     if @other_ends.get(moments[done]) is some(others) {

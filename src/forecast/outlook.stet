@@ -31,6 +31,13 @@ pub fn OutlookQuery.new(
   kind: Kind,
   step: Spacing? = none,
 ) -> OutlookQuery fails TooManyRows {
+  claim fails
+    == (step is some(length)
+      and (window.end - window.start).micros().ceil_div(length.micros()) > 100_000)
+  claim if succeeds {
+    result == OutlookQuery { series: old series, window, as_of, kind, step }
+  }
+
   if step is some(length) and length * most_stepped_rows < window.end - window.start {
     fail TooManyRows {}
   }
@@ -42,12 +49,36 @@ pub data OutlookRow { query: Query, answer: Answer }
 
 // Returns the outlook's rows, earliest first. There's always at least one.
 pub fn Index.outlook(self, outlook: OutlookQuery) -> List<OutlookRow> {
+  claim result.map(row => row.query) == @outlook_queries(outlook)
+  claim every row in result { row.answer == @answer(row.query) }
+
   @outlook_queries(outlook).map(query => OutlookRow { query, answer: @answer(query) })
 }
 
 // Returns just the rows' queries, for a caller that answers them one at a time.
 pub fn Index.outlook_queries(self, outlook: OutlookQuery) -> List<Query> {
+  claim every query in result {
+    query.series == outlook.series and query.as_of == outlook.as_of
+  }
+
+  // Totals, with their gaps, count every moment of the window exactly once, and no other.
+  claim if outlook.kind == :totals {
+    every moment: Moment {
+      result.count(query => query.valid is :over(period) and holds(period, moment))
+        == if holds(outlook.window, moment) { 1 } else { 0 }
+    }
+  }
+
   @valid_times(outlook).map(valid => Query { series: outlook.series, valid, as_of: outlook.as_of })
+}
+
+spec fn holds(period: Period, moment: Moment) -> Bool { period.start <= moment < period.end }
+
+// Whether the periods count each moment from `start` up to `end` once, and no other moment.
+spec fn fill(periods: [Period], start: Moment, end: Moment) -> Bool {
+  every moment: Moment {
+    periods.count(period => holds(period, moment)) == if start <= moment < end { 1 } else { 0 }
+  }
 }
 
 fn Index.valid_times(self, outlook: OutlookQuery) -> List<ValidTime> {
@@ -61,8 +92,12 @@ fn Index.valid_times(self, outlook: OutlookQuery) -> List<ValidTime> {
 
 // Returns a period for each step through the window. The last may be cut short.
 fn split(window: Period, step: Spacing) -> List<Period> {
+  claim fill(result, window.start, window.end)
+
   var periods = List<Period>(), start = window.start
   while start < window.end {
+    invariant window.start <= start <= window.end and fill(periods, window.start, start)
+
     end = min(start + step, window.end)
     periods.push(Period { start, end })
     start = end
@@ -86,9 +121,14 @@ fn Index.reading_times(self, outlook: OutlookQuery) -> List<Moment> {
 // Returns periods that follow one another through the window. Those that no issue can total are
 // gaps.
 fn Index.total_periods(self, outlook: OutlookQuery) -> List<Period> {
+  claim fill(result, outlook.window.start, outlook.window.end)
+
   offers = @newest_offers(outlook)
   var periods = List<Period>(), start = outlook.window.start
   while start < outlook.window.end {
+    invariant outlook.window.start <= start <= outlook.window.end
+    invariant fill(periods, outlook.window.start, start)
+
     end = row_end(offers, start) else outlook.window.end
     periods.push(Period { start, end })
     start = end
@@ -103,6 +143,11 @@ data Offer { issued: Moment, end: Moment }
 // For each moment from which some issue can total within the window, returns the newest one's
 // offer.
 fn Index.newest_offers(self, outlook: OutlookQuery) -> SortedMap<Moment, Offer> {
+  claim result.is_valid()
+  claim every start: Moment {
+    if result.get(start) is some(offer) { start < offer.end <= outlook.window.end }
+  }
+
   var offers = SortedMap<Moment, Offer>.new()
   history = @histories.get(outlook.series) else return offers
   for issued, issue in history.issues {
@@ -118,7 +163,16 @@ fn Index.newest_offers(self, outlook: OutlookQuery) -> SortedMap<Moment, Offer> 
 
 // A row ends where its offer does, or else is a gap up to the next offer, if there is one.
 fn row_end(offers: SortedMap<Moment, Offer>, start: Moment) -> Moment? {
+  proved require offers.is_valid()
+  claim if offers.get(start) is some(offer) {
+    result == offer.end
+  } else {
+    (if result is some(end) { start < end and offers.has(end) }) and every later: Moment {
+      if start < later and offers.has(later) { result is some(end) and end <= later }
+    }
+  }
+
   if offers.get(start) is some(offer) { return offer.end }
-  var later = offers.iter().greater_than(start)
-  later.next()?.key
+  var rest = offers.iter().greater_than(start)
+  rest.next()?.key
 }
