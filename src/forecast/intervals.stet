@@ -3,7 +3,7 @@
 // Think of each interval as a road between its two ends. Going along it forward in time adds it,
 // and going backward subtracts it. Intervals cover a period exactly when they make a route from its
 // start to its end, so one search handles back-to-back intervals, running totals and any mix.
-part proofs/intervals, proofs/search, proofs/fewest
+part proofs/intervals, proofs/search, proofs/fewest, proofs/groups
 
 import ./times { Period }
 
@@ -45,10 +45,13 @@ pub spec fn Intervals.has(self, period: Period) -> Bool { @joins(period.start, p
 
 // Whether there's any way at all to add and subtract these intervals to get the period.
 pub spec fn Intervals.can_cover(self, period: Period) -> Bool {
-  any steps: List<Step> {
-    (every step in steps { @has(step.period) }) and covers_exactly(steps, period)
+  any way: Way {
+    (every step in way.steps { @has(step.period) }) and covers_exactly(way.steps, period)
   }
 }
+
+// Steps with no limit on their count, unlike a List's, so that any two ways can be joined.
+spec data Way { steps: List<Step> }
 
 // Whether no way to cover the period takes fewer intervals than these steps do.
 pub spec fn Intervals.is_fewest(self, steps: [Step], period: Period) -> Bool {
@@ -117,6 +120,7 @@ pub fn Intervals.cover(self, period: Period) -> List<Step>? {
     at = next
   }
 
+  proof @shows_cover(steps, period)
   steps
 }
 
@@ -198,29 +202,103 @@ fn Intervals.ways_on(self, moment: Moment, goal: Moment) -> List<Moment> {
 // For each moment that starts a period which can be covered and lies in the window, returns the
 // earliest end of such a period. The intervals that cover it may lie outside the window.
 pub fn Intervals.earliest_ends(self, window: Period) -> Map<Moment, Moment> {
-  claim every start, end in result { window.start <= start < end <= window.end }
+  claim every start, end in result {
+    window.start <= start < end <= window.end and @can_cover(Period { start, end })
+  }
+
+  claim every period: Period {
+    if window.start <= period.start and period.end <= window.end and @can_cover(period) {
+      result.get(period.start) is some(end) and end <= period.end
+    }
+  }
 
   var ends = Map<Moment, Moment>(), done = Set<Moment>()
   for moment, _ in @other_ends {
-    if not window.start <= moment < window.end or done.has(moment) { continue }
+    invariant @are_ends(ends, window)
+    invariant every start in done { @has_earliest_end(ends, window, start) }
+    invariant every start, _ in @other_ends {
+      _rest.has(start) or done.has(start) or not window.start <= start < window.end
+    }
 
-    // A route joins any two moments of a group, and none leads out of it.
-    group = @reachable_from(moment).filter(other => window.start <= other <= window.end).sorted()
-    for at in 1..group.size { ends[group[at - 1]] = group[at] }
+    if not window.start <= moment < window.end or done.has(moment) { continue }
+    group = @group_of(moment, window)
+    spec before = ends
+    for at in 1..group.size {
+      invariant @are_ends(ends, window)
+      invariant every earlier in 1..at { ends.get(group[earlier - 1]) == group[earlier] }
+      invariant every start: Moment { group.has(start) or ends.get(start) == before.get(start) }
+
+      ends[group[at - 1]] = group[at]
+    }
+
+    prove every at in 0..group.size { @has_earliest_end(ends, window, group[at]) }
     done.extend(group)
+  }
+
+  prove every period: Period {
+    if @can_cover(period) { @has_end_at(period.start) }
+  } by {
+    @cover_needs_both_ends(period)
   }
 
   ends
 }
 
+// Returns the moments in the window, or at its end, that a route joins to this one, in order.
+fn Intervals.group_of(self, origin: Moment, window: Period) -> List<Moment> {
+  claim every moment in result { window.start <= moment <= window.end }
+  claim if window.start <= origin <= window.end { result.has(origin) }
+  claim every j in 0..result.size {
+    every i in 0..j {
+      result[i] < result[j] and @can_cover(Period { start: result[i], end: result[j] })
+    }
+  }
+
+  claim every period: Period {
+    if result.has(period.start) and period.end <= window.end and @can_cover(period) {
+      result.has(period.end)
+    }
+  }
+
+  reachable = @reachable_from(origin)
+  prove every period: Period {
+    if reachable.has(period.start) { reachable.has(period.end) == @can_cover(period) }
+  } by {
+    if reachable.has(period.end) {
+      @covers_between(origin, period)
+    } else {
+      @split_prevents_cover(reachable, period)
+    }
+  }
+
+  reachable.filter(moment => window.start <= moment <= window.end).sorted()
+}
+
 // Returns every moment that a route from this one leads to, including itself, once each.
 fn Intervals.reachable_from(self, origin: Moment) -> List<Moment> {
-  claim result.all_distinct(moment => moment)
+  claim result.has(origin) and result.all_distinct(moment => moment)
+  claim every moment in result { @has_route(origin, moment) }
+  claim every moment in result {
+    every other: Moment {
+      if @joins(moment, other) { result.has(other) }
+    }
+  }
 
   var moments: List<Moment> = [origin], reached = Set.of([origin]), done = 0
+  proof @shows_route([], origin, origin)
   while done < moments.size {
-    if @other_ends.get(moments[done]) is some(others) {
-      for other in others {
+    invariant @is_partial_search(origin, moments, done)
+    invariant every moment: Moment { reached.has(moment) == moments.has(moment) }
+
+    here = moments[done]
+    if @other_ends.get(here) is some(others) {
+      for seen, other in others {
+        invariant done < moments.size and moments[done] == here
+        invariant @is_partial_search(origin, moments, done)
+        invariant every moment: Moment { reached.has(moment) == moments.has(moment) }
+        invariant every at in 0..seen { reached.has(others[at]) }
+
+        proof @route_goes_on(origin, here, other)
         if reached.add(other) { moments.push(other) }
       }
     }

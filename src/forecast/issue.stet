@@ -131,8 +131,19 @@ pub fn Issue.find(self, valid: ValidTime) -> Finding {
 
 // Returns the instants in the window that have a reading, disputed or not, in any order.
 pub fn Issue.readings_in(self, window: Period) -> List<Moment> {
+  claim every moment: Moment {
+    result.has(moment) == (window.start <= moment < window.end and @covers(:at(moment)))
+  }
+
   var moments = List<Moment>()
   for valid, _ in @statements {
+    invariant every moment: Moment {
+      moments.has(moment)
+        == (window.start <= moment < window.end
+          and @statements.has(:at(moment))
+          and not _rest.has(:at(moment)))
+    }
+
     if valid is :at(moment) and window.start <= moment < window.end { moments.push(moment) }
   }
 
@@ -142,6 +153,16 @@ pub fn Issue.readings_in(self, window: Period) -> List<Moment> {
 // For each moment from which the issue can total to a later one in the window, returns the earliest
 // of those. Only times count, so a disputed interval does too.
 pub fn Issue.earliest_ends(self, window: Period) -> Map<Moment, Moment> {
+  claim every start, end in result {
+    window.start <= start < end <= window.end and @covers(:over(Period { start, end }))
+  }
+
+  claim every period: Period {
+    if window.start <= period.start and period.end <= window.end and @covers(:over(period)) {
+      result.get(period.start) is some(end) and end <= period.end
+    }
+  }
+
   @intervals.earliest_ends(window)
 }
 

@@ -15,10 +15,10 @@ proof fn Intervals.split_prevents_cover(self, side: [Moment], period: Period) {
 
   claim not @can_cover(period)
 
-  prove every steps: List<Step> {
-    if every step in steps { @has(step.period) } { not covers_exactly(steps, period) }
+  prove every way: Way {
+    if every step in way.steps { @has(step.period) } { not covers_exactly(way.steps, period) }
   } by {
-    if covers_exactly(steps, period) { cover_crosses_as_period(steps, period, side) }
+    if covers_exactly(way.steps, period) { cover_crosses_as_period(way.steps, period, side) }
   }
 }
 
