@@ -2,7 +2,7 @@
 
 pub module
 
-part outlook, proofs/no_hindsight, proofs/any_order
+part outlook, proofs/no_hindsight, proofs/any_order, proofs/rows
 
 import sorted { SortedMap }
 import ./amount { Amount, shortest }

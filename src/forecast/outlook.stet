@@ -69,6 +69,8 @@ pub fn Index.outlook_queries(self, outlook: OutlookQuery) -> List<Query> {
     }
   }
 
+  claim @are_valid_times(outlook, result.map(query => query.valid))
+
   @valid_times(outlook).map(valid => Query { series: outlook.series, valid, as_of: outlook.as_of })
 }
 
@@ -82,6 +84,8 @@ spec fn fill(periods: [Period], start: Moment, end: Moment) -> Bool {
 }
 
 fn Index.valid_times(self, outlook: OutlookQuery) -> List<ValidTime> {
+  claim @are_valid_times(outlook, result)
+
   match (outlook.kind, outlook.step) {
     (:readings, none) => @reading_times(outlook).map(moment => ValidTime.at(moment))
     (:totals, none) => @total_periods(outlook).map(period => ValidTime.over(period))
@@ -92,11 +96,13 @@ fn Index.valid_times(self, outlook: OutlookQuery) -> List<ValidTime> {
 
 // Returns a period for each step through the window. The last may be cut short.
 fn split(window: Period, step: Spacing) -> List<Period> {
-  claim fill(result, window.start, window.end)
+  claim fill(result, window.start, window.end) and are_steps(result, window, step)
 
   var periods = List<Period>(), start = window.start
   while start < window.end {
     invariant window.start <= start <= window.end and fill(periods, window.start, start)
+    invariant start.micros() == after_steps(window, step, periods.size)
+    invariant every at, period in periods { is_step(period, window, step, at) }
 
     end = min(start + step, window.end)
     periods.push(Period { start, end })
@@ -108,28 +114,64 @@ fn split(window: Period, step: Spacing) -> List<Period> {
 
 // Returns each instant in the window at which some issue has a reading, or else the window's start.
 fn Index.reading_times(self, outlook: OutlookQuery) -> List<Moment> {
+  claim @are_reading_times(outlook, result)
+
+  moments = @readings_out(outlook).keys().sorted()
+  prove every moment: Moment { moments.has(moment) == @has_reading(outlook, moment) }
+  prove if moments.size > 0 { @has_reading(outlook, moments[0]) }
+  if moments.is_empty() { [outlook.window.start] } else { moments }
+}
+
+fn Index.readings_out(self, outlook: OutlookQuery) -> Set<Moment> {
+  claim every moment: Moment { result.has(moment) == @has_reading(outlook, moment) }
+
   var moments = Set<Moment>()
-  if @histories.get(outlook.series) is some(history) {
-    for issued, issue in history.issues {
-      if issued <= outlook.as_of { moments.extend(issue.readings_in(outlook.window)) }
-    }
+  history = @histories.get(outlook.series) else return moments
+  prove every issued: Moment {
+    identical(@issue(outlook.series, issued), history.issues.get(issued))
   }
 
-  if moments.is_empty() { [outlook.window.start] } else { moments.keys().sorted() }
+  for issued, issue in history.issues {
+    invariant every moment in moments { @has_reading(outlook, moment) }
+    invariant every other: Moment {
+      every moment: Moment {
+        if holds(outlook.window, moment) and @knew(outlook, other, :at(moment)) {
+          _rest.has(other) or moments.has(moment)
+        }
+      }
+    }
+
+    if outlook.as_of < issued { continue }
+    readings = issue.readings_in(outlook.window)
+    prove every moment in readings { @knew(outlook, issued, :at(moment)) }
+    moments.extend(readings)
+  }
+
+  moments
 }
 
 // Returns periods that follow one another through the window. Those that no issue can total are
 // gaps.
 fn Index.total_periods(self, outlook: OutlookQuery) -> List<Period> {
   claim fill(result, outlook.window.start, outlook.window.end)
+  claim @are_total_rows(outlook, result)
 
   offers = @newest_offers(outlook)
+  prove every moment: Moment { offers.has(moment) == @can_total_from(outlook, moment) }
   var periods = List<Period>(), start = outlook.window.start
   while start < outlook.window.end {
     invariant outlook.window.start <= start <= outlook.window.end
     invariant fill(periods, outlook.window.start, start)
+    invariant follow_on(periods, outlook.window.start, start)
+    invariant every row in periods { @is_total_row(outlook, row) }
 
     end = row_end(offers, start) else outlook.window.end
+    prove if offers.get(start) is some(offer) {
+      @decides(outlook, offer.issued, Period { start, end })
+    } else {
+      @is_gap(outlook, Period { start, end })
+    }
+
     periods.push(Period { start, end })
     start = end
   }
@@ -143,22 +185,66 @@ data Offer { issued: Moment, end: Moment }
 // For each moment from which some issue can total within the window, returns the newest one's
 // offer.
 fn Index.newest_offers(self, outlook: OutlookQuery) -> SortedMap<Moment, Offer> {
-  claim result.is_valid()
-  claim every start: Moment {
-    if result.get(start) is some(offer) { start < offer.end <= outlook.window.end }
+  claim @are_offers(outlook, result)
+  claim every issued: Moment {
+    every period: Period {
+      if @can_total(outlook, issued, period) { beats(result, issued, period) }
+    }
   }
 
   var offers = SortedMap<Moment, Offer>.new()
   history = @histories.get(outlook.series) else return offers
+  prove every issued: Moment {
+    identical(@issue(outlook.series, issued), history.issues.get(issued))
+  }
+
   for issued, issue in history.issues {
-    if outlook.as_of < issued { continue }
-    for start, end in issue.earliest_ends(outlook.window) {
-      if offers.get(start) is some(other) and issued < other.issued { continue }
-      _ = offers.put(start, Offer { issued, end })
+    invariant @are_offers(outlook, offers)
+    invariant every start: Moment {
+      if offers.get(start) is some(offer) { not _rest.has(offer.issued) }
+    }
+
+    invariant every other: Moment {
+      every period: Period {
+        if @can_total(outlook, other, period) { _rest.has(other) or beats(offers, other, period) }
+      }
+    }
+
+    if issued <= outlook.as_of {
+      add_offers(edit offers, issued, issue.earliest_ends(outlook.window))
     }
   }
 
   offers
+}
+
+// Adds an issue's offers, except where a newer issue has made one.
+fn add_offers(edit offers: SortedMap<Moment, Offer>, issued: Moment, ends: Map<Moment, Moment>) {
+  proved require offers.is_valid()
+  claim offers.is_valid()
+  claim every start: Moment {
+    offers.get(start) == newer((old offers).get(start), issued, ends.get(start))
+  }
+
+  spec before = offers
+  for start, end in ends {
+    invariant offers.is_valid()
+    invariant every moment: Moment {
+      offers.get(moment) == newer(
+        before.get(moment),
+        issued,
+        if _rest.has(moment) { none } else { ends.get(moment) },
+      )
+    }
+
+    if offers.get(start) is some(other) and issued < other.issued { continue }
+    _ = offers.put(start, Offer { issued, end })
+  }
+}
+
+spec fn newer(offer: Offer?, issued: Moment, offered_end: Moment?) -> Offer? {
+  end = offered_end else return offer
+  if offer is some(other) and issued < other.issued { offer } else { Offer { issued, end } }
 }
 
 // A row ends where its offer does, or else is a gap up to the next offer, if there is one.
