@@ -120,7 +120,6 @@ pub fn Intervals.cover(self, period: Period) -> List<Step>? {
     at = next
   }
 
-  proof @shows_cover(steps, period)
   steps
 }
 

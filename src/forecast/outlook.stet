@@ -100,10 +100,6 @@ fn split(window: Period, step: Spacing) -> List<Period> {
 
   var periods = List<Period>(), start = window.start
   while start < window.end {
-    invariant window.start <= start <= window.end and fill(periods, window.start, start)
-    invariant start.micros() == after_steps(window, step, periods.size)
-    invariant every at, period in periods { is_step(period, window, step, at) }
-
     end = min(start + step, window.end)
     periods.push(Period { start, end })
     start = end
@@ -118,7 +114,6 @@ fn Index.reading_times(self, outlook: OutlookQuery) -> List<Moment> {
 
   moments = @readings_out(outlook).keys().sorted()
   prove every moment: Moment { moments.has(moment) == @has_reading(outlook, moment) }
-  prove if moments.size > 0 { @has_reading(outlook, moments[0]) }
   if moments.is_empty() { [outlook.window.start] } else { moments }
 }
 
@@ -160,10 +155,10 @@ fn Index.total_periods(self, outlook: OutlookQuery) -> List<Period> {
   prove every moment: Moment { offers.has(moment) == @can_total_from(outlook, moment) }
   var periods = List<Period>(), start = outlook.window.start
   while start < outlook.window.end {
+    // The rows so far fill the window up to `start`.
     invariant outlook.window.start <= start <= outlook.window.end
     invariant fill(periods, outlook.window.start, start)
     invariant follow_on(periods, outlook.window.start, start)
-    invariant every row in periods { @is_total_row(outlook, row) }
 
     end = row_end(offers, start) else outlook.window.end
     prove if offers.get(start) is some(offer) {

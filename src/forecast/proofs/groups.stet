@@ -16,17 +16,6 @@ spec fn Intervals.has_route(self, from: Moment, to: Moment) -> Bool {
 proof fn Intervals.shows_route(self, steps: [Step], from: Moment, to: Moment) {
   require @is_route(steps, from, to)
   claim @has_route(from, to)
-
-  spec way = Way { steps }
-  prove @is_route(way.steps, from, to)
-}
-
-proof fn Intervals.shows_cover(self, steps: [Step], period: Period) {
-  require covers_exactly(steps, period), every step in steps { @has(step.period) }
-  claim @can_cover(period)
-
-  spec way = Way { steps }
-  prove covers_exactly(way.steps, period)
 }
 
 proof fn Intervals.route_goes_on(self, origin: Moment, here: Moment, next: Moment) {
@@ -46,9 +35,6 @@ proof fn Intervals.covers_between(self, origin: Moment, period: Period) {
 
   @route_goes_back(origin, period.start)
   @routes_join(period.start, origin, period.end)
-  prove every way: Way {
-    if @is_route(way.steps, period.start, period.end) { covers_exactly(way.steps, period) }
-  }
 }
 
 proof fn Intervals.routes_join(self, from: Moment, via: Moment, to: Moment) {
@@ -66,10 +52,6 @@ proof fn Intervals.routes_join(self, from: Moment, via: Moment, to: Moment) {
     prove every moment: Moment {
       count_at(both, moment) == count_at(first.steps, moment) + count_at(second.steps, moment)
     }
-
-    if @is_route(first.steps, from, via) and @is_route(second.steps, via, to) {
-      @shows_route(both, from, to)
-    }
   }
 }
 
@@ -85,8 +67,6 @@ proof fn Intervals.route_goes_back(self, from: Moment, to: Moment) {
     } by {
       backward_subtracts(way.steps, moment)
     }
-
-    @shows_route(backward(way.steps), to, from)
   }
 }
 

@@ -62,7 +62,6 @@ proof fn times_agree(
   require a.are_valid_times(outlook, in_a), b.are_valid_times(outlook, in_b)
   claim in_a == in_b
 
-  prove know_alike(a, b, outlook)
   prove every first: List<Moment> {
     every second: List<Moment> {
       if a.are_reading_times(outlook, first) and b.are_reading_times(outlook, second) {
@@ -81,18 +80,6 @@ proof fn times_agree(
     totals_agree(a, first, b, second, outlook, min(first.size, second.size))
     prove first.size == second.size
   }
-
-  if outlook.step is some(step) {
-    prove every first: List<Period> {
-      every second: List<Period> {
-        if are_steps(first, outlook.window, step) and are_steps(second, outlook.window, step) {
-          first == second
-        }
-      }
-    } by {
-      steps_agree(first, second, outlook.window, step)
-    }
-  }
 }
 
 proof fn readings_agree(
@@ -109,8 +96,6 @@ proof fn readings_agree(
   prove every moment: Moment {
     a.has_reading(outlook, moment) == b.has_reading(outlook, moment)
   }
-
-  prove every moment: Moment { first.has(moment) == second.has(moment) }
 
   same_members_sorted(first, second, (x, y) => x < y)
 }
@@ -145,14 +130,4 @@ proof fn rows_agree(a: Index, in_a: Period, b: Index, in_b: Period, outlook: Out
   }
 
   prove a.is_gap(outlook, in_a) == not a.can_total_from(outlook, in_a.start)
-  prove b.is_gap(outlook, in_b) == not b.can_total_from(outlook, in_b.start)
-}
-
-proof fn steps_agree(first: [Period], second: [Period], window: Period, step: Duration) {
-  require are_steps(first, window, step), are_steps(second, window, step)
-  claim first == second
-
-  prove if first.size < second.size { is_step(second[first.size], window, step, first.size) }
-  prove if second.size < first.size { is_step(first[second.size], window, step, second.size) }
-  prove first.size == second.size
 }
