@@ -152,6 +152,15 @@ The proofs rely on the claims of Stet's own libraries, and on memory not running
   checked at run time, and it isn't proved that very long numbers fit the stack. Putting a value in
   its issue can't panic either, but the rest of `add` is only tested for that.
 
+**Proved of an outlook** that the index returns:
+- Its totals, with their gaps, count every moment of the window exactly once, and no other.
+- It has just the rows that are described above, in order, with a fixed step or without one.
+- Its rows are the same as if the values issued after its moment had been left out.
+- Each row holds the index's answer to that valid time, place and quantity, at the outlook's moment.
+- A step is refused just when it would give more than 100,000 rows.
+
+That choosing the rows ends, and doesn't panic, is only tested.
+
 **Proved of times:** a time that's spelled as above, in the years 0 to 9999 in UTC, is read as
 exactly the moment that it means, unless it's a leap second or finer than a microsecond. Those, and
 any other text, are refused without a panic. A period is accepted if both of its ends are and it
@@ -159,11 +168,10 @@ ends after it starts. It's never read as an instant, and both of its ends are ex
 
 **Only tested** is all that lies between a file and the index, and between an answer and the output:
 reading and writing CSV, which cell goes in which field, leaving out missing values, reading and
-printing numbers, `to_float`, printing times, and the command. So it's proved of the index that
-later issues and the order of loading change nothing, but only tested of the command. There, a row
-that can't be read stops every answer, even if it was issued later.
-
-Which rows an outlook has is only tested too.
+printing numbers, `to_float`, printing times, reading a step, and the command. So it's proved of the
+index that later issues and the order of loading change no answer, but only tested of the command.
+There, a row that can't be read stops every answer, even if it was issued later. It's also only
+tested that `replay` gives an outlook's text back.
 
 The tests run the commands on drawn files, whose issues have holes, are microseconds apart and are
 spelled in any time zone. They check that adding missing values or later issues changes nothing
