@@ -204,3 +204,26 @@ test "the longest step spans the longest window" {
   queries = Index.new().outlook_queries(OutlookQuery(oslo(), window, hour(0), :totals, longest))
   expect queries.map(query => query.valid) == [:over(window)]
 }
+
+fn day_outlook(kind: Kind, step: Spacing? = none) -> OutlookQuery {
+  OutlookQuery(oslo(), Period { start: hour(0), end: hour(24) }, as_of: hour(1), kind, step)
+}
+
+test "an outlook's sum is for its whole window, with a step or without" {
+  index = index_of([(1, over(0, 12), 1), (1, over(12, 24), 2), (2, over(0, 24), 9)])
+  sum = index.outlook_sum(day_outlook(:totals, each(none, 12h, 48h)))
+  expect sum.query == Query { series: oslo(), valid: over(0, 24), as_of: hour(1) }
+  expect is_found(sum.answer, 3, issued: 1)
+}
+
+test "an outlook's sum never mixes issues, though its rows name several" {
+  outlook = day_outlook(:totals, each(none, 12h))
+  halves = [(1, over(0, 12), 10), (0, over(12, 24), 2)]
+  expect index_of(halves).outlook_sum(outlook).answer == :unavailable(:not_covered)
+  expect is_found(index_of(halves + [(0, over(0, 12), 1)]).outlook_sum(outlook).answer, 3, 0)
+}
+
+test "an outlook of readings has no sum" {
+  index = index_of([(0, at(6), 1), (0, over(0, 24), 2)])
+  expect index.outlook_sum(day_outlook(:readings, each(none, 6h))) fails NoSumOfReadings {}
+}

@@ -2,7 +2,7 @@
 // of rows, and finds totals by trying every way to add, subtract or leave out each interval.
 import random
 import ./amount { Amount }
-import ./forecast { Answer, Index, Kind, OutlookQuery, Query, Series, Value }
+import ./forecast { Answer, Index, Kind, OutlookQuery, OutlookRow, Query, Series, Value }
 import ./times { Period, ValidTime }
 
 // The world is small, so that rows often meet. Times are in hours.
@@ -194,6 +194,7 @@ fn expect_outlooks_as_modeled(rows: [Row], source: Source, as_of: Int) {
   possible = possible_totals(known)
   for window in spans_up_to(4) {
     :over(period) = window.valid() else continue
+    sums = allowed(rows, source, window, as_of)
     var cases: List<(Kind, Duration?, List<Span>)> = [
       (:readings, none, modeled_readings(known, window)),
       (:totals, none, modeled_totals(possible, window)),
@@ -205,9 +206,12 @@ fn expect_outlooks_as_modeled(rows: [Row], source: Source, as_of: Int) {
     }
 
     for (kind, step, spans) in cases {
-      outlook = index.outlook(OutlookQuery(source.series(), period, moment(as_of), kind, step))
-      expect outlook.map(row => (row.query.valid, row.answer))
+      wanted = OutlookQuery(source.series(), period, moment(as_of), kind, step)
+      expect index.outlook(wanted).map(row => (row.query.valid, row.answer))
         == spans.map(span => (span.valid(), ask(index, source, span, as_of)))
+      if kind == :totals {
+        expect sums.has(outcome_of(index.outlook_sum(wanted).answer))
+      }
     }
   }
 }
@@ -242,6 +246,46 @@ test "outlooks agree with the model" (rows: List<Row>, source: Source, as_of: Is
 test "outlooks of busy issues agree with the model" (seed: u32, as_of: IssueHour) {
   set_time_limit(120s)
   expect_outlooks_as_modeled(busy_rows(seed), :oslo_rain, as_of)
+}
+
+// Each issue's intervals measure the same hourly rain, so its numbers agree with one another.
+test "a sum is what the rows add up to, if one issue gives them all" (seed: u32, as_of: IssueHour) {
+  var rng = random.new(u64(seed))
+  rain = List.filled_by(3, _ => List.filled_by(4, _ => rng.below(3)))
+  index = index_of(busy_rows(seed).map(row => {
+    Row { ..row, number: rain[row.issued][row.span.start..row.span.end].sum() }
+  }))
+
+  steps: List<Duration?> = [none, 1h, 2h, 3h]
+  for window in spans_up_to(4) {
+    :over(period) = window.valid() else continue
+    for step in steps {
+      wanted = OutlookQuery(Source.oslo_rain.series(), period, moment(as_of), :totals, step)
+      (issued, total) = added_up(index.outlook(wanted)) else continue
+      :found(from, number, _) =
+        outcome_of(index.outlook_sum(wanted).answer) else panic("the rows' issue covers the window")
+
+      // A newer issue may cover the window, and yet none of a fixed step's rows.
+      if step is not none and from > issued {
+        expect number == rain[from][window.start..window.end].sum()
+      } else {
+        expect (from, number) == (issued, total)
+      }
+    }
+  }
+}
+
+// Returns the rows' issue and what they add up to, if they're all found in the same one.
+fn added_up(rows: [OutlookRow]) -> (Int, Int)? {
+  var issues = Set<Int>(), sum = 0
+  for row in rows {
+    :found(issued, number, _) = outcome_of(row.answer) else return none
+    issues.add(issued)
+    sum += number
+  }
+
+  [issued] = issues.keys() else return none
+  (issued, sum)
 }
 
 test "every set of intervals within three hours agrees with the model" {

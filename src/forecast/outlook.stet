@@ -74,6 +74,36 @@ pub fn Index.outlook_queries(self, outlook: OutlookQuery) -> List<Query> {
   @valid_times(outlook).map(valid => Query { series: outlook.series, valid, as_of: outlook.as_of })
 }
 
+pub data NoSumOfReadings {}
+
+pub NoSumOfReadings is Shown {
+  fn text(self) -> Text { "only totals can be added up, and not readings" }
+}
+
+// Returns the line that sums up an outlook of totals. Like any total, it comes from one issue, so
+// it needn't be what the rows add up to if they name several, or if that issue's numbers disagree.
+pub fn Index.outlook_sum(self, outlook: OutlookQuery) -> OutlookRow fails NoSumOfReadings {
+  claim fails == (outlook.kind == :readings)
+  claim if succeeds {
+    result.query == outlook.sum_query() and result.answer == @answer(result.query)
+  }
+
+  query = outlook.sum_query()
+  OutlookRow { query, answer: @answer(query) }
+}
+
+// Returns just the sum's query, which is for the whole window. Adding the rows' values instead
+// could mix issues, and give a line that a replay doesn't.
+pub fn OutlookQuery.sum_query(self) -> Query fails NoSumOfReadings {
+  claim fails == (@kind == :readings)
+  claim if succeeds {
+    result.series == @series and result.valid == :over(@window) and result.as_of == @as_of
+  }
+
+  if @kind == :readings { fail NoSumOfReadings {} }
+  Query { series: @series, valid: :over(@window), as_of: @as_of }
+}
+
 spec fn holds(period: Period, moment: Moment) -> Bool { period.start <= moment < period.end }
 
 // Whether the periods count each moment from `start` up to `end` once, and no other moment.
