@@ -27,10 +27,11 @@ data Question {
 data Outlook {
   place: Name,
   quantity: Name,
-  window: Text,  // the period to list, which doesn't include its end
-  as_of: Text,   // ignore everything that was issued after this time
-  kind: Kind,    // whether to list values at instants, or over periods
-  step: Text?,   // give a row for each step from the window's start, such as 30m or 24h
+  window: Text,     // the period to list, which doesn't include its end
+  as_of: Text,      // ignore everything that was issued after this time
+  kind: Kind,       // whether to list values at instants, or over periods
+  step: Text?,      // give a row for each step from the window's start, such as 30m or 24h
+  sum: List<Bool>,  // end with a line for the whole window's total, from a single issue
 }
 
 Command is cli.Cli
@@ -48,7 +49,8 @@ Outlook is cli.Cli {
   window as "--window START/END",
   as_of as "--as-of TIME",
   kind as "--kind",
-  step as "--every STEP"
+  step as "--every STEP",
+  sum as "--sum"
 }
 
 // A mistake in the command line or in a file.
@@ -60,7 +62,10 @@ fn main() -> u8 {
 
   command = cli.read<Command>("forecasts", reject_repeats: true, prints_help: false) catch e {
     if e.reason is not :help { return cli.report(e) }
-    return finish(e.help.map(line => "{line}\n").join(""), exit_code: 0)
+
+    // `cli` says this of any list, even `--sum`, but no option here can be repeated.
+    help = e.help.map(line => "{line}\n").join("").replace(" (can be repeated)", "")
+    return finish(help, exit_code: 0)
   }
 
   match command {
@@ -115,7 +120,7 @@ fn replay(query_file: cli.File, files: [cli.File]) -> u8 {
   print_answers(load(files), queries)
 }
 
-// Returns the exit code. The output is that of a replay of the outlook's queries.
+// Returns the exit code. The output is that of a replay of the outlook's queries, and its sum's.
 fn outlook(files: [cli.File], options: Outlook) -> u8 {
   :over(window) = valid_time_option("--window", options.window)
     else fail bad_option("--window", "expected a period, as START/END")
@@ -126,8 +131,18 @@ fn outlook(files: [cli.File], options: Outlook) -> u8 {
     fail bad_option("--every", "{e}")
   }
 
+  // `reject_repeats` lets a plain Bool be repeated, so this flag is read as a list and counted.
+  if options.sum.size > 1 {
+    fail BadInput { message: "--sum was given twice (see --help)" }
+  }
+
+  var closing = List<Query>()
+  if not options.sum.is_empty() {
+    closing.push(wanted.sum_query() catch e { fail bad_option("--sum", "{e}") })
+  }
+
   index = load(files)
-  print_answers(index, index.outlook_queries(wanted))
+  print_answers(index, index.outlook_queries(wanted) + closing)
 }
 
 fn print_answers(index: Index, queries: [Query]) -> u8 {

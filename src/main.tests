@@ -501,6 +501,173 @@ test "an outlook treats names, times, repeats and bad files as ask does" with sc
   })
 }
 
+// The last expected row is the closing line. Without `--sum`, the others have to be the same.
+fn expect_sum(rows: Str, quantity: Str, window: Str, step: Str, expected: [(Text, Text)]) {
+  if each(true, false) {
+    expect_outlook(rows, quantity, window, "--kind totals --sum {step}", expected)
+  } else {
+    expect_outlook(rows, quantity, window, "--kind totals {step}", expected[..expected.size - 1])
+  }
+}
+
+test "a sum adds up the rows exactly, and leaves out later issues" with scenarios {
+  rows = """
+    Oslo,rain_mm,{first},{morning},4
+    Oslo,rain_mm,{first},{evening},5
+    Oslo,rain_mm,{second},{morning},0.1
+    Oslo,rain_mm,{second},{evening},0.20
+    Oslo,rain_mm,{third},{morning},7
+    Oslo,rain_mm,{third},{evening},8
+    """
+  expect_sum(rows, "rain_mm", thursday, "", [
+    (morning, "found,0.1,{second}"),
+    (evening, "found,0.2,{second}"),
+    (thursday, "found,0.3,{second}"),
+  ])
+}
+
+test "a sum of fixed steps is for the whole window, in UTC" with scenarios {
+  rows = """
+    Oslo,rain_mm,{second},{second}/{hour(-1)},2.1
+    Oslo,rain_mm,{second},{second}/{hour(11)},3
+    Oslo,rain_mm,{second},{second}/{hour(23)},5.3
+    Oslo,rain_mm,{second},{second}/{hour(35)},5.3
+    Oslo,rain_mm,{second},{second}/{hour(47)},5.3
+    Oslo,rain_mm,{second},{second}/{hour(59)},8.1
+    Oslo,rain_mm,{second},{second}/{hour(71)},9
+    """
+  local_days = "2027-01-07T00:00:00+01:00/2027-01-09T12:00:00+01:00"
+  expect_sum(rows, "rain_mm", local_days, "--every 24h", [
+    (hours(-1, 23), "found,3.2,{second}"),
+    (hours(23, 47), "found,0,{second}"),
+    (hours(47, 59), "found,2.8,{second}"),
+    (hours(-1, 59), "found,6,{second}"),
+  ])
+}
+
+test "a sum is there even under a single row" with scenarios {
+  line = (thursday, "found,-1.5,{second}")
+  row = "Oslo,net_radiation_mj,{second},{thursday},-1.50"
+  expect_sum(row, "net_radiation_mj", thursday, "", [line, line])
+}
+
+test "a gap isn't summed as if it were dry" with scenarios {
+  rows = """
+    Oslo,rain_mm,{second},{morning},0.1
+    Oslo,rain_mm,{second},{evening},0.2
+    Oslo,rain_mm,{second},{hours(24, 48)},NaN
+    Oslo,rain_mm,{third},{hours(0, 48)},6
+    """
+  expect_sum(rows, "rain_mm", hours(0, 48), "", [
+    (morning, "found,0.1,{second}"),
+    (evening, "found,0.2,{second}"),
+    (hours(24, 48), "not_covered,,"),
+    (hours(0, 48), "not_covered,,"),
+  ])
+}
+
+test "a sum that needs a disputed number is a conflict, unless there's a gap too" with scenarios {
+  rows = """
+    Oslo,rain_mm,{second},{morning},1
+    Oslo,rain_mm,{second},{evening},2
+    Oslo,rain_mm,{second},{evening},2.5
+    """
+  halves: List<(Text, Text)> = [(morning, "found,1,{second}"), (evening, "conflict,,{second}")]
+  if each(true, false) {
+    expect_sum(rows, "rain_mm", thursday, "", halves + [(thursday, "conflict,,{second}")])
+  } else {
+    gaps: List<(Text, Text)> = [(hours(24, 30), "not_covered,,"), (hours(0, 30), "not_covered,,")]
+    expect_sum(rows, "rain_mm", hours(0, 30), "", halves + gaps)
+  }
+}
+
+test "a sum says so if nothing was out" with scenarios {
+  rows = "Oslo,rain_mm,{third},{morning},1\nOslo,rain_mm,{third},{evening},2"
+  expect_sum(rows, "rain_mm", thursday, "--every 12h", [
+    (morning, "nothing_issued,,"),
+    (evening, "nothing_issued,,"),
+    (thursday, "nothing_issued,,"),
+  ])
+}
+
+// In the next four tests, adding up the rows would mix issues, or give a line that a replay
+// doesn't.
+
+test "a sum under rows from two issues comes whole from one, or is unavailable" with scenarios {
+  (older_morning, sum) = each(("1", "found,3,{first}"), ("NA", "not_covered,,"))
+  rows = """
+    Oslo,rain_mm,{first},{morning},{older_morning}
+    Oslo,rain_mm,{first},{evening},2
+    Oslo,rain_mm,{second},{morning},10
+    """
+  expect_sum(rows, "rain_mm", thursday, each("", "--every 12h"), [
+    (morning, "found,10,{second}"),
+    (evening, "found,2,{first}"),
+    (thursday, sum),
+  ])
+}
+
+test "a sum comes from the newest issue that covers the window, whatever the step" with scenarios {
+  rows = """
+    Oslo,rain_mm,{first},{morning},1
+    Oslo,rain_mm,{first},{evening},2
+    Oslo,rain_mm,{second},{thursday},7
+    """
+  expect_sum(rows, "rain_mm", thursday, "--every 12h", [
+    (morning, "found,1,{first}"),
+    (evening, "found,2,{first}"),
+    (thursday, "found,7,{second}"),
+  ])
+}
+
+test "a total that's published for the window is its sum, even if it's disputed" with scenarios {
+  (repeat, sum) = each(("3.1", "found,3.1,{second}"), ("3", "conflict,,{second}"))
+  rows = """
+    Oslo,rain_mm,{second},{morning},1
+    Oslo,rain_mm,{second},{evening},2
+    Oslo,rain_mm,{second},{thursday},3.1
+    Oslo,rain_mm,{second},{thursday},{repeat}
+    """
+  expect_sum(rows, "rain_mm", thursday, "", [
+    (morning, "found,1,{second}"),
+    (evening, "found,2,{second}"),
+    (thursday, sum),
+  ])
+}
+
+test "a sum is found under unavailable rows that it doesn't need" with scenarios {
+  rows = """
+    Oslo,rain_mm,{second},{morning},1
+    Oslo,rain_mm,{second},{morning},2
+    Oslo,rain_mm,{second},{thursday},5
+    """
+  (split, answer) = each((12, "conflict,,{second}"), (13, "not_covered,,"))
+  expect_sum(rows, "rain_mm", thursday, "--every {split}h", [
+    (hours(0, split), answer),
+    (hours(split, 24), answer),
+    (thursday, "found,5,{second}"),
+  ])
+}
+
+test "a sum of readings, or a repeated one, is refused before any file is read" with scenarios {
+  with_tool(() => {
+    write_file("f.csv", each("{header}Oslo,x,{second},{noon},-3.5\n", "not a table"))
+    expect run_outlook("x", thursday, "--kind readings --sum {each("", "--every 1h")}")
+      == refused("--sum: only totals can be added up, and not readings")
+    expect run_outlook("x", thursday, "--kind totals --sum --sum")
+      == refused("--sum was given twice (see --help)")
+    expect run_outlook("x", thursday, "--kind totals --sum=true")
+      == refused("--sum doesn't take a value (see --help)")
+  })
+}
+
+test "the help lists --sum, and doesn't say that it can be repeated" with scenarios {
+  with_tool(() => {
+    help = run_command("outlook --help").stdout
+    expect help.contains("  --sum ") and not help.contains("repeated")
+  })
+}
+
 // The rest tries drawn files. What's expected is worked out from the drawn moments, and never from
 // their text, so a time that's misread can't be misread on both sides.
 
@@ -652,6 +819,7 @@ fn everything_said(rows: [Text]) -> List<CommandResult> {
   [run_command("replay q.csv f.csv")]
     + valid_times().map(valid => run_ask("x", valid, monday))
     + Kind.all.map(kind => run_command("{outlook} --kind {kind.name}"))
+    + [run_command("{outlook} --kind totals --sum")]
 }
 
 test "adding missing values or later issues changes nothing printed" (seed: u32) with scenarios {
@@ -708,7 +876,14 @@ test "drawn outlooks fill their window, and replay to the same text" (seed: u32)
         printed = run_command("{outlook} --kind {kind.name} {step}")
         write_file("q.csv", printed.stdout)
         expect printed.exit_code == 0 and run_command("replay q.csv f.csv") == printed
-        if kind == :totals { expect_to_fill(printed.stdout, start, end) }
+        if kind == :readings { continue }
+        expect_to_fill(printed.stdout, start, end)
+
+        // The sum adds one line, which is for the whole window and replays too.
+        summed = run_command("{outlook} --kind totals {step} --sum")
+        write_file("q.csv", "{printed.stdout}Oslo,x,{window},{as_of},,,\n")
+        expect summed.exit_code == 0 and summed.stdout.starts_with(printed.stdout)
+        expect run_command("replay q.csv f.csv") == summed
       }
     }
   })
