@@ -77,3 +77,7 @@ check_outlook("temperature", "--kind readings", map(reading, range(6, END, 6)))
 check_outlook("temperature", "--kind readings --every 1h", map(reading, range(END)))
 check_outlook("rain", "--kind totals", [total(h, h + 6) for h in range(0, END, 6)])
 check_outlook("rain", "--kind totals --every 24h", [total(h, h + 24) for h in range(0, END, 24)])
+
+# Each row is from another issue, and none of them covers the ten years.
+no_sum = (f"{TIMES[0]}/{TIMES[END]}", "not_covered,,")
+check_outlook("rain", "--kind totals --sum", [total(h, h + 6) for h in range(0, END, 6)] + [no_sum])

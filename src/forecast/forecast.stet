@@ -111,7 +111,7 @@ pub fn Index.answer(self, query: Query) -> Answer {
   claim terminates
 
   // The exceptions are in big-number arithmetic. Its exponents only overflow for a number with
-  // some 2^56 digits, and `big` recurses by halving a number.
+  // some 2^56 digits, `big` recurses by halving a number, and a sum by halving its terms.
   claim never panics except [Amount.in_units_of, shortest, "deep recursion"]
 
   // The answer is what one issue says, and that issue was out.

@@ -198,18 +198,17 @@ fn Issue.total(self, period: Period) -> Finding {
   :found(sum_of(terms), terms)
 }
 
+// Adds up each half on its own. With a running sum, one very long number would make every addition
+// after it slow.
 fn sum_of(terms: [Term]) -> Amount {
   claim adds_up_to(terms, result)
+  decreases terms.size
 
-  var sum = Amount.zero()
-  for at, term in terms {
-    invariant adds_up_to(terms[..at], sum)
-
-    sum = match term.sign {
-      :plus => sum.plus(term.amount)
-      :minus => sum.plus(term.amount.negated())
-    }
+  if terms.is_empty() { return Amount.zero() }
+  if terms is [term] {
+    return if term.sign == :plus { term.amount } else { term.amount.negated() }
   }
 
-  sum
+  half = terms.size / 2
+  sum_of(terms[..half]).plus(sum_of(terms[half..]))
 }
