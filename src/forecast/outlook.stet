@@ -88,6 +88,13 @@ pub fn Index.outlook_sum(self, outlook: OutlookQuery) -> OutlookRow fails NoSumO
     result.query == outlook.sum_query() and result.answer == @answer(result.query)
   }
 
+  // It never mixes issues, and never takes a part of the window that wasn't forecast to be dry.
+  claim if succeeds and result.answer is :found(sum) {
+    sum.issued <= outlook.as_of
+      and @issue(outlook.series, sum.issued) is some(issue)
+      and issue.supports(:over(outlook.window), sum.amount, sum.terms)
+  }
+
   query = outlook.sum_query()
   OutlookRow { query, answer: @answer(query) }
 }

@@ -41,6 +41,23 @@ pub fn later_issues_change_no_rows(values: [Value], outlook: OutlookQuery) -> Bo
   a == b
 }
 
+// And for an outlook's sum.
+pub fn later_issues_change_no_sum(values: [Value], outlook: OutlookQuery) -> Bool
+    fails NoSumOfReadings {
+  claim fails == (outlook.kind == :readings)
+  claim if succeeds { result }
+
+  var everything = Index.new(), known_then = Index.new()
+  for value in values {
+    invariant agree_until(everything, known_then, outlook.series, outlook.as_of)
+
+    everything.add(value)
+    if value.issued <= outlook.as_of { known_then.add(value) }
+  }
+
+  everything.outlook_sum(outlook) == known_then.outlook_sum(outlook)
+}
+
 spec fn know_alike(a: Index, b: Index, outlook: OutlookQuery) -> Bool {
   every issued: Moment {
     every valid: ValidTime {
