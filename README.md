@@ -59,6 +59,31 @@ So its rows may name different issues. Only issues that were out by `--as-of` ha
   last total is cut short at END. `24h` is always 24 hours, whatever local clocks do. A step that
   would give more than 100,000 rows is refused.
 
+### An outlook's sum
+
+With `--kind totals`, `--sum` adds one closing line, with the total for the whole window. It doesn't
+count toward the 100,000 rows. It's refused with `--kind readings`.
+
+    $ tmp/main outlook examples/forecasts.csv --place Oslo --quantity rain_mm --kind totals --sum \
+        --window 2027-01-07T00:00:00Z/2027-01-08T00:00:00Z --as-of 2027-01-05T09:00:00Z
+    place,quantity,valid,as_of,status,value,issued
+    Oslo,rain_mm,2027-01-07T00:00:00Z/2027-01-07T12:00:00Z,2027-01-05T09:00:00Z,found,0.1,2027-01-05T06:00:00Z
+    Oslo,rain_mm,2027-01-07T12:00:00Z/2027-01-08T00:00:00Z,2027-01-05T09:00:00Z,found,0.2,2027-01-05T06:00:00Z
+    Oslo,rain_mm,2027-01-07T00:00:00Z/2027-01-08T00:00:00Z,2027-01-05T09:00:00Z,found,0.3,2027-01-05T06:00:00Z
+
+The line is what `replay` prints for the window, so like any total it comes from a single issue.
+It's what the rows add up to when they're all found in that issue, and its numbers agree with one
+another. **Otherwise it may not be what a spreadsheet would make of the `value` column:**
+
+- Rows from different issues are never added together. The line comes whole from the newest issue
+  that covers the window, and is `not_covered` if none does, even if every row is `found`.
+- With `--every`, that issue may be newer than the rows', if it can't total their steps.
+- A total that the issue published for the window beats the sum of its parts, if they disagree.
+- The line is only a `conflict` if its own intervals are disputed, and it may be `found` under a
+  step that doesn't fit the data.
+
+`ask`, with the window as `--valid`, shows the intervals that the line was built from.
+
 ## Files
 
 Files are UTF-8 CSV with a header. Columns may be in any order, and others are ignored. A forecast
@@ -90,13 +115,14 @@ one.** Rows may be lost without a sign, and a last value of 12.5 may be read as 
 Everything is held in memory: ten years of six-hourly issues, with 1.2 million values, take about
 400 MB and 1.5 seconds to load, and a day's total then takes microseconds. The same count of values
 takes up to 1.1 GB if each is for a different place. A total that a gap makes unavailable can take
-time in proportion to the issue's intervals, and a sum to its terms times its longest number.
+time in proportion to the issue's intervals. Terms are added in halves, so one very long number
+among them doesn't slow the rest.
 
 An outlook over all of that archive, or over one issue with 100,000 intervals that are end to end or
-running totals, takes a second or two with loading. Each row costs what its query would. So **a step
-that doesn't fit a long issue's overlapping intervals is slow:** `--every 1h` on 100,000 rolling
-three-hour totals takes minutes, since each row searches the issue in vain. So do rows that each
-need thousands of terms.
+running totals, takes a second or two with loading. Each row costs what its query would, and `--sum`
+is one more query. So **a step that doesn't fit a long issue's overlapping intervals is slow:**
+`--every 1h` on 100,000 rolling three-hour totals takes minutes, since each row searches the issue
+in vain. So do rows that each need thousands of terms.
 
 ## The library
 
@@ -126,6 +152,8 @@ fn main() {
 `index.outlook(OutlookQuery(series, window, as_of, :totals, step: 24h))` returns an outlook's rows,
 each with its `query` and `answer`. The step may be left out, and making the `OutlookQuery` fails
 with `TooManyRows` if it's too short. `index.outlook_queries` returns just the queries.
+`index.outlook_sum(outlook)` returns the closing line as one more row, and `outlook.sum_query()`
+just its query. Both fail with `NoSumOfReadings` unless the outlook is of totals.
 
 The module `tables` reads and writes the CSV files, and `Amount.to_float` gives a float.
 
@@ -149,8 +177,9 @@ The proofs rely on the claims of Stet's own libraries, and on memory not running
   add and subtract intervals to get the period.
 - Adding a value and answering a query always end, though the proof doesn't say how soon.
 - Answering can't panic, except inside the decimal arithmetic. There, an exponent's overflow is
-  checked at run time, and it isn't proved that very long numbers fit the stack. Putting a value in
-  its issue can't panic either, but the rest of `add` is only tested for that.
+  checked at run time, and it isn't proved that halving a very long number, or a total's terms,
+  fits the stack. Putting a value in its issue can't panic either, but the rest of `add` is only
+  tested for that.
 
 **Proved of an outlook** that the index returns:
 - Its totals, with their gaps, count every moment of the window exactly once, and no other.
@@ -158,8 +187,13 @@ The proofs rely on the claims of Stet's own libraries, and on memory not running
 - Its rows are the same as if the values issued after its moment had been left out.
 - Each row holds the index's answer to that valid time, place and quantity, at the outlook's moment.
 - A step is refused just when it would give more than 100,000 rows.
+- Its sum is the index's answer for the whole window, place and quantity, at the outlook's moment.
+  So a sum that's found counts each moment of the window once, from one issue that was out.
+- Its sum is the same as if the values issued after its moment had been left out.
+- A sum is refused just when the outlook is of readings.
 
-That choosing the rows ends, and doesn't panic, is only tested.
+That choosing the rows ends, and doesn't panic, is only tested. So is that the sum is what the rows
+add up to, in the case described above.
 
 **Proved of times:** a time that's spelled as above, in the years 0 to 9999 in UTC, is read as
 exactly the moment that it means, unless it's a leap second or finer than a microsecond. Those, and
@@ -171,7 +205,7 @@ reading and writing CSV, which cell goes in which field, leaving out missing val
 printing numbers, `to_float`, printing times, reading a step, and the command. So it's proved of the
 index that later issues and the order of loading change no answer, but only tested of the command.
 There, a row that can't be read stops every answer, even if it was issued later. It's also only
-tested that `replay` gives an outlook's text back.
+tested that `replay` gives an outlook's text back, and that `--sum` adds just one line to it.
 
 The tests run the commands on drawn files, whose issues have holes, are microseconds apart and are
 spelled in any time zone. They check that adding missing values or later issues changes nothing
