@@ -162,11 +162,11 @@ The module `tables` reads and writes the CSV files, and `Amount.to_float` gives 
 The proofs rely on the claims of Stet's own libraries, and on memory not running out.
 
 **Proved of the index,** for any values and any query:
-- Whatever is loaded, an answer is the same as if the values issued after its moment had been left
-  out. That includes the reason for an unavailable one.
+- Values issued after a query's moment never change its answer, or the reason that it's unavailable.
 - The order of loading, and loading a value twice, never change an answer or its terms.
-- An answer comes from the issue that it names, for the place and quantity asked, and that issue
-  holds just the values that were added to it. No newer issue that was out could have answered.
+- An answer uses only values that were loaded for the place and quantity asked, in the issue that it
+  names. No newer issue that was out could have answered the whole query. A newer one that covers
+  only part of a period, such as a correction to one interval, doesn't change that period's total.
 - An instant's value is a reading that the issue gave for that very instant, never an accumulation.
 - A total's terms are accumulations from that one issue. Together they count each moment of the
   period once, and no other moment, and no fewer of its intervals could. The total is their exact
@@ -176,24 +176,21 @@ The proofs rely on the claims of Stet's own libraries, and on memory not running
 - Otherwise an answer is only unavailable if no issue that was out has the reading, or any way to
   add and subtract intervals to get the period.
 - Adding a value and answering a query always end, though the proof doesn't say how soon.
-- Answering can't panic, except inside the decimal arithmetic. There, an exponent's overflow is
-  checked at run time, and it isn't proved that halving a very long number, or a total's terms,
-  fits the stack. Putting a value in its issue can't panic either, but the rest of `add` is only
-  tested for that.
+- Answering can't panic, unless the arithmetic overflows an exponent or runs out of stack. That
+  adding a value can't panic is only partly proved, and otherwise tested.
 
 **Proved of an outlook** that the index returns:
 - Its totals, with their gaps, count every moment of the window exactly once, and no other.
-- It has just the rows that are described above, in order, with a fixed step or without one.
-- Its rows are the same as if the values issued after its moment had been left out.
+- It has just the rows that "An outlook's rows" describes, in order, with a fixed step or without.
 - Each row holds the index's answer to that valid time, place and quantity, at the outlook's moment.
-- A step is refused just when it would give more than 100,000 rows.
-- Its sum is the index's answer for the whole window, place and quantity, at the outlook's moment.
-  So a sum that's found counts each moment of the window once, from one issue that was out.
-- Its sum is the same as if the values issued after its moment had been left out.
-- A sum is refused just when the outlook is of readings.
+- Its sum is the index's answer for the whole window. So a sum that's found counts each moment of
+  the window once, from one issue that was out.
+- Values issued after its moment never change its rows or its sum.
+- A step is refused just when it would give more than 100,000 rows, and a sum just when the outlook
+  is of readings.
 
-That choosing the rows ends, and doesn't panic, is only tested. So is that the sum is what the rows
-add up to, in the case described above.
+**The sum isn't always what the rows add up to:** see "An outlook's sum". Where they should match,
+that's only tested. It's also only tested that choosing the rows ends, and doesn't panic.
 
 **Proved of times:** a time that's spelled as above, in the years 0 to 9999 in UTC, is read as
 exactly the moment that it means, unless it's a leap second or finer than a microsecond. Those, and
@@ -212,6 +209,7 @@ spelled in any time zone. They check that adding missing values or later issues 
 that's printed, and that an outlook replays to the same text. They compare the index and its
 outlooks with a brute-force model, and times with their own calendar. Scripts run the built command
 on the ten-year archive, an issue with 100,000 intervals, a full disk and a closed pipe, and check
-that its time keeps in step with the file's size for each usual way of publishing totals.
+that its time keeps in step with the file's size for each usual way of publishing totals. They don't
+time a mix of those ways in one issue, which can be far slower: REVIEWS.md has a case.
 
 NOTES.md has the rules that must always hold, and the smaller ones.
