@@ -1,21 +1,7 @@
 # Notes
 
 ## Open questions about the spec
-- **Should `--sum` ever differ from the window's total?** The ticket asks for what the rows add up
-  to. But rows may name different issues, and adding those breaks rule 4. And any closing line but
-  the window's own total breaks rule 10, since that's what `replay` prints for it. So the line is
-  that total. It's what the rows add up to, except in these cases, where the rules win:
-  - The rows name several issues. The line comes whole from the newest issue that covers the window,
-    and is `not_covered` if none does, even though every row is `found`.
-  - With `--every`, a newer issue covers the window but none of its steps. The line comes from it.
-  - The issue covers the window in fewer intervals than its rows use, and the two ways disagree, as
-    when a published total was rounded. The fewest win.
-  - A row is unavailable, but the window's total doesn't need it, as with a disputed running total
-    in the middle, or a step that doesn't fit. The line is `found`. It can also be a `conflict` under
-    rows that are all `found`, if it needs a disputed interval that they don't.
-
-  To add up the printed rows in every case, the closing line needs an exception to rules 2, 4, 5 and
-  10, and something for `issued` to say.
+None.
 
 ## Rules that must always hold
 1. Nothing issued after the moment that I ask about changes my answer, not even a correction.
@@ -70,4 +56,5 @@
 - The limit of 100,000 rows is only for a fixed step. Without one, an outlook has as many rows as
   the issues give it.
 - An outlook's options are checked before any file is read, and that includes the limit on rows.
-- Under both a gap and a conflict, the sum is `not_covered`, since no issue covers the window.
+- A gap or a conflict among an outlook's rows doesn't decide its sum. Any issue that covers the whole
+  window may give it, even one that's older than the rows'.

@@ -581,6 +581,19 @@ test "a sum that needs a disputed number is a conflict, unless there's a gap too
   }
 }
 
+test "an older issue may give the sum under both a conflict and a gap" with scenarios {
+  rows = """
+    Oslo,rain,{first},{thursday},5
+    Oslo,rain,{second},{hours(0, 6)},1
+    Oslo,rain,{second},{hours(0, 6)},2
+    """
+  expect_sum(rows, "rain", thursday, "", [
+    (hours(0, 6), "conflict,,{second}"),
+    (hours(6, 24), "not_covered,,"),
+    (thursday, "found,5,{first}"),
+  ])
+}
+
 test "a sum says so if nothing was out" with scenarios {
   rows = "Oslo,rain_mm,{third},{morning},1\nOslo,rain_mm,{third},{evening},2"
   expect_sum(rows, "rain_mm", thursday, "--every 12h", [
