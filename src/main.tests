@@ -924,3 +924,21 @@ test "an outlook replays to the same text, whatever its names hold" with scenari
     expect printed.stdout.contains(",found,1,") and run_command("replay q.csv f.csv") == printed
   })
 }
+
+test "a saved outlook doesn't hide a value that was mended since" with scenarios {
+  halves = "{header}Oslo,rain,{first},{morning},1\nOslo,rain,{first},{evening},"
+  with_tool(() => {
+    write_file("f.csv", "{halves}2\n")
+    write_file("thursday.csv", run_outlook("rain", thursday, "--kind totals --sum").stdout)
+    write_file("f.csv", "{halves}20\n")
+    expect run_ask("rain", thursday, tuesday, "f.csv thursday.csv")
+      == refused_answers("thursday.csv")
+    expect run_command("replay thursday.csv f.csv").stdout.ends_with(",found,21,{first}\n")
+  })
+}
+
+fn refused_answers(file: Str) -> CommandResult {
+  refused(
+    "{file}: line 1: the header has as_of and status, so it holds saved answers, not forecasts"
+  )
+}
