@@ -1,4 +1,6 @@
 import random
+import ./forecast { Index }
+import ./times { Period }
 
 const header = "place,quantity,issued,valid,value\n"
 const monday = "2027-01-04T06:00:00Z"
@@ -152,4 +154,51 @@ test "a file reads the same whatever its order of columns and its clutter" (seed
 
   queries = "place,quantity,valid,as_of\nOslo,rain,{thursday},{monday}"
   expect read_queries(with_clutter(queries, edit rng)) == read_queries(queries)
+}
+
+const saved_answers = "the header has as_of and status, so it holds saved answers, not forecasts"
+
+// Whatever columns `write_answers` comes to have, what it writes mustn't read as forecasts.
+test "no table of answers gives a forecast value" (rows: List<(u8, Int?)>) {
+  issued = parse_moment(monday)
+  queries = rows.map(((hour, _)) => Query {
+    series: Series { place: "Oslo", quantity: "rain" },
+    valid: :over(Period { start: issued, end: issued + (Int(hour) + 1) * 1h }),
+    as_of: issued,
+  })
+
+  var index = Index.new()
+  for at, query in queries {
+    number = rows[at].1 else continue
+    index.add(Value {
+      series: query.series,
+      issued,
+      valid: query.valid,
+      amount: Amount.from_int(number),
+    })
+  }
+
+  written = write_answers(queries, query => index.answer(query))
+  var handed_over = 0
+  expect for_each_value(written, _ => handed_over += 1) fails TableError { line: 1, .. }
+  expect handed_over == 0 and problem_in(written) == "line 1: {saved_answers}"
+  expect read_queries(written) == queries
+}
+
+test "saved answers are known by their header alone, whatever else it has" (seed: u32) {
+  var rng = random.new(u64(seed))
+  others = header.trim().split(',').list() + ["as_of", "status", "value", "note", ""]
+  var names = others.filter(_ => rng.below(4) > 0) + ["as_of", "status"]
+  rng.shuffle(edit names)
+  above = List.filled_by(rng.below(4), _ => ",".repeat(rng.below(3)) + "\n")
+  below = ["", "\n", "\r\n1,2\r\n", "\n\"unclosed"][rng.below(4)]
+  mark = ["", "\u{feff}"][rng.below(2)]
+  expect problem_in(mark + above.join("") + names.join(",") + below)
+    == "line {above.size + 1}: {saved_answers}"
+}
+
+test "a file loads unless its header has both as_of and status, spelled exactly" {
+  row = "Oslo,rain,{monday},{thursday},4\n"
+  names = each("as_of,note", "note,status", "as_of,as_of", "as_of,Status", " as_of,status")
+  expect values_in("{names},{header}as_of,status,{row}") == values_in(header + row)
 }
