@@ -20,6 +20,7 @@ None.
 11. Nothing issued after the moment that I ask about changes an outlook, not even which rows it has.
 12. Asking for an outlook's sum adds just one line, at the end, and changes nothing above it.
 13. Nothing issued after the moment that I ask about changes the sum.
+14. What `replay` or `outlook` printed is never loaded as forecasts.
 
 ## Other rules
 - A correction is an issue of its own. So correcting one six-hour total doesn't change that day's

@@ -99,6 +99,10 @@ file has the five below, and a query file has `place`, `quantity`, `valid` and `
 **An accumulation has to be written as `START/END`.** Kinds of quantity aren't declared, so one
 that's dated only by its end is a reading, and never goes into a total.
 
+**Saved answers are refused as a forecast file,** since no issue need have published their totals.
+They're known by a header that has both `as_of` and `status`, spelled just so, and they still serve
+as `replay`'s queries. **With either column removed, answers can't be told from forecasts.**
+
 Times are RFC 3339, with `Z` or an offset, and are printed in UTC. An offset may also be written as
 `+0100` or `+01`, and the `T` as a space. Rows may come in any order.
 
@@ -198,9 +202,10 @@ any other text, are refused without a panic. A period is accepted if both of its
 ends after it starts. It's never read as an instant, and both of its ends are exact.
 
 **Only tested** is all that lies between a file and the index, and between an answer and the output:
-reading and writing CSV, which cell goes in which field, leaving out missing values, reading and
-printing numbers, `to_float`, printing times, reading a step, and the command. So it's proved of the
-index that later issues and the order of loading change no answer, but only tested of the command.
+reading and writing CSV, which cell goes in which field, refusing saved answers, leaving out missing
+values, reading and printing numbers, `to_float`, printing times, reading a step, and the command.
+So it's proved of the index that later issues and the order of loading change no answer, but only
+tested of the command.
 There, a row that can't be read stops every answer, even if it was issued later. It's also only
 tested that `replay` gives an outlook's text back, and that `--sum` adds just one line to it.
 

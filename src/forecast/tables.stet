@@ -15,9 +15,19 @@ pub TableError is Shown {
 }
 
 // Passes each row of a forecast file to `handle`, and stops at the first one that's invalid. A row
-// whose value is missing is checked like any other, and then left out.
+// whose value is missing is checked like any other, and then left out. Saved answers are refused.
 pub fn for_each_value(text: Str, handle: fn(Value)) fails TableError {
-  var rows = open(text, ["place", "quantity", "issued", "valid", "value"])
+  var rows = open(text)
+
+  // An answer has all of a forecast's columns, but its issue may never have published that number.
+  if rows.header.has("as_of") and rows.header.has("status") {
+    fail bad_row(
+      rows.reader,
+      "the header has as_of and status, so it holds saved answers, not forecasts",
+    )
+  }
+
+  check_columns(rows, ["place", "quantity", "issued", "valid", "value"])
   while next_row(edit rows) {
     series = series_in(rows)
     issued = moment_in(rows, "issued")
@@ -28,7 +38,8 @@ pub fn for_each_value(text: Str, handle: fn(Value)) fails TableError {
 }
 
 pub fn read_queries(text: Str) -> List<Query> fails TableError {
-  var rows = open(text, ["place", "quantity", "valid", "as_of"]), queries = List<Query>()
+  var rows = open(text), queries = List<Query>()
+  check_columns(rows, ["place", "quantity", "valid", "as_of"])
   while next_row(edit rows) {
     queries.push(Query {
       series: series_in(rows),
@@ -70,21 +81,23 @@ fn answer_cells(answer: Answer) -> [Text; 3] {
 // a file for what's in the rows and columns that are ignored here.
 type Rows { reader: csv.Reader, header: List<Text> }
 
-fn open(text: Str, columns: [Str]) -> Rows {
+fn open(text: Str) -> Rows {
   from text
 
   var reader = csv.reader(text, ',')
   header: List<Text> = if next_filled_row(edit reader) { reader.row } else { [] }
+  Rows { reader, header }
+}
+
+fn check_columns(rows: Rows, columns: [Str]) {
   for column in columns {
-    count = header.count(name => name == column)
+    count = rows.header.count(name => name == column)
     if count == 0 {
-      fail bad_row(reader, "the header has no column named {column}")
+      fail bad_row(rows.reader, "the header has no column named {column}")
     }
 
-    if count > 1 { fail bad_row(reader, "two columns have the same name") }
+    if count > 1 { fail bad_row(rows.reader, "two columns have the same name") }
   }
-
-  Rows { reader, header }
 }
 
 fn next_row(edit rows: Rows) -> Bool {
