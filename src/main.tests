@@ -594,6 +594,26 @@ test "an older issue may give the sum under both a conflict and a gap" with scen
   ])
 }
 
+test "a step that doesn't fit rolling totals falls to an older issue, or is a gap" with scenarios {
+  rows = """
+    Oslo,rain,{second},{hours(0, 3)},6
+    Oslo,rain,{second},{hours(1, 4)},9
+    Oslo,rain,{second},{hours(2, 5)},12
+    Oslo,rain,{second},{hours(3, 6)},15
+    Oslo,rain,{first},{hours(1, 2)},0.5
+    Oslo,rain,{second},{hours(0, 1)},1
+    """
+  expect_sum(rows, "rain", hours(0, 6), "--every 1h", [
+    (hours(0, 1), "found,1,{second}"),
+    (hours(1, 2), "found,0.5,{first}"),
+    (hours(2, 3), "not_covered,,"),
+    (hours(3, 4), "found,4,{second}"),
+    (hours(4, 5), "not_covered,,"),
+    (hours(5, 6), "not_covered,,"),
+    (hours(0, 6), "found,21,{second}"),
+  ])
+}
+
 test "a sum says so if nothing was out" with scenarios {
   rows = "Oslo,rain_mm,{third},{morning},1\nOslo,rain_mm,{third},{evening},2"
   expect_sum(rows, "rain_mm", thursday, "--every 12h", [

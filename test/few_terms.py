@@ -1,6 +1,7 @@
 #!/usr/bin/env python3
 """Checks that totals which need few terms, or are unavailable, are quick in one long issue."""
 import datetime
+import itertools
 import os
 import random
 import resource
@@ -71,3 +72,23 @@ for every, step in [(24, 12), (6, 3)]:
 # Six years have as many hours as one has steps of ten minutes.
 for _ in in_each_order(to_date(12 * YEAR, restart=6 * YEAR)):
     replay("a running total that starts again", rolling(6 * YEAR, 12 * YEAR)[1:])
+
+# The rest tries running totals of every shape, alone and among amounts. A total that needs few
+# terms should cost about as much as loading a few rows, however long the issue is.
+HOURS = 48_000
+for every, runs, is_backward, has_amounts in itertools.product([1, 6], [1, 2, 8], *[[0, 1]] * 2):
+    totals = to_date(HOURS, every, restart=HOURS // runs)
+    if is_backward:
+        totals = [(HOURS - b, HOURS - a) for a, b in totals]
+
+    intervals = totals + (rolling(1, HOURS) if has_amounts else [])
+    publish(random.Random(1).sample(intervals, len(intervals)))
+    name = f"every {every} h, in {runs} runs, backward {is_backward}, amounts {has_amounts}"
+    loading = replay(name, [])
+
+    # Among amounts, a period that takes in a whole run still costs as much as that run has totals.
+    for length in [1, 3, 12, HOURS // runs // 2] + ([] if has_amounts else [HOURS // 2]):
+        grid = 1 if has_amounts else every
+        periods = [(a, b) for a, b in rolling(length, HOURS) if a % grid == b % grid == 0]
+        seconds = replay(f"{name}, {length} h long", periods[:: 5 if has_amounts else 1])
+        assert seconds < 1 + 20 * loading, f"{name}, {length} h long: {seconds:.2f} s"
