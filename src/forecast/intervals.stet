@@ -3,8 +3,9 @@
 // Think of each interval as a road between its two ends. Going along it forward in time adds it,
 // and going backward subtracts it. Intervals cover a period exactly when they make a route from its
 // start to its end, so one search handles back-to-back intervals, running totals and any mix.
-part proofs/intervals, proofs/search, proofs/fewest, proofs/groups
+part search, proofs/intervals, proofs/search, proofs/groups
 
+import ./moments { Moments }
 import ./times { Period }
 
 pub table Sign | factor: Int | symbol: Str {
@@ -32,13 +33,25 @@ spec fn times_counted(sign: Sign, period: Period, moment: Moment) -> Int {
 
 // For each moment at which an interval starts or ends, this has the other end of each such
 // interval.
-pub type Intervals { other_ends: Map<Moment, List<Moment>> }
+pub type Intervals { other_ends: Map<Moment, Moments> }
   claim every a: Moment {
     every b: Moment { @joins(a, b) == @joins(b, a) }
   }
 
 spec fn Intervals.joins(self, a: Moment, b: Moment) -> Bool {
+  @other_ends.get(a) is some(others) and others.all.has(b)
+}
+
+fn Intervals.are_joined(self, a: Moment, b: Moment) -> Bool {
   @other_ends.get(a) is some(others) and others.has(b)
+}
+
+// Returns the moments that one interval leads to from this one.
+fn Intervals.onward(self, moment: Moment) -> [Moment] {
+  from self
+
+  others = @other_ends.get(moment) else return []
+  others.all
 }
 
 pub spec fn Intervals.has(self, period: Period) -> Bool { @joins(period.start, period.end) }
@@ -63,10 +76,56 @@ pub spec fn Intervals.is_fewest(self, steps: [Step], period: Period) -> Bool {
 }
 
 // Whether these are the steps that win any tie. `times_alone_choose` shows that just one list does.
+// They make a shortest route. Going back from the period's end, each of its stops is the earliest
+// moment from which the rest could be as short.
 pub spec fn Intervals.is_chosen(self, steps: [Step], period: Period) -> Bool {
-  any stops: List<Stop> {
-    @is_search(stops, period) and steps == route(stops, stops.size - 1)
+  @is_away(period.start, period.end, steps.size)
+    and @is_chosen_up_to(steps, period.start, period.end)
+}
+
+spec fn Intervals.is_chosen_up_to(self, steps: [Step], start: Moment, stop: Moment) -> Bool {
+  decreases steps.size
+
+  last = steps.last() else return stop == start
+  rest = steps[..steps.size - 1]
+  last.to() == stop
+    and @is_earliest_way_back(start, stop, last.from(), rest.size)
+    and @is_chosen_up_to(rest, start, last.from())
+}
+
+// Whether `back` is the earliest moment that's joined to `stop` and within `count` of `start`.
+spec fn Intervals.is_earliest_way_back(
+  self,
+  start: Moment,
+  stop: Moment,
+  back: Moment,
+  count: Int,
+) -> Bool {
+  @joins(back, stop) and @is_within(start, back, count) and every other: Moment {
+    if @joins(other, stop) and @is_within(start, other, count) { back <= other }
   }
+}
+
+spec fn Step.from(self) -> Moment {
+  if @sign == :plus { @period.start } else { @period.end }
+}
+
+spec fn Step.to(self) -> Moment {
+  if @sign == :plus { @period.end } else { @period.start }
+}
+
+// Whether a route of at most `count` intervals leads from one moment to the other.
+spec fn Intervals.is_within(self, from: Moment, to: Moment, count: Int) -> Bool {
+  decreases count
+
+  if count <= 0 { return count == 0 and from == to }
+  @is_within(from, to, count - 1)
+    or any via: Moment { @joins(via, to) and @is_within(from, via, count - 1) }
+}
+
+// Whether the shortest route has just `count` intervals.
+spec fn Intervals.is_away(self, from: Moment, to: Moment, count: Int) -> Bool {
+  @is_within(from, to, count) and not @is_within(from, to, count - 1)
 }
 
 // Whether any interval starts or ends at this moment.
@@ -84,8 +143,8 @@ pub fn Intervals.new() -> Intervals { Intervals { other_ends: Map() } }
 pub fn Intervals.add(edit self, period: Period) {
   claim every other: Period { @has(other) == (other == period or (old self).has(other)) }
 
-  @other_ends.get_or_insert(period.start, []).push(period.end)
-  @other_ends.get_or_insert(period.end, []).push(period.start)
+  @other_ends.get_or_insert(period.start, Moments.new()).add(period.end)
+  @other_ends.get_or_insert(period.end, Moments.new()).add(period.start)
 }
 
 // Returns the fewest steps that cover `period`, in order from its start, or none if no steps do.
@@ -97,105 +156,16 @@ pub fn Intervals.cover(self, period: Period) -> List<Step>? {
 
   claim if result is some(steps) { @is_fewest(steps, period) and @is_chosen(steps, period) }
 
-  // A search for a start that isn't here would go through all that's joined to the end.
-  proof @cover_needs_both_ends(period)
-  if not @has_end_at(period.start) { return none }
-
-  stops = try @search(period)
-  proof @route_is_fewest(stops, period)
-  var steps = List<Step>(), at = stops.size - 1
-  while at > 0 {
-    invariant steps + route(stops, at) == route(stops, stops.size - 1)
-    invariant every step in steps { @has(step.period) }
-    invariant every moment: Moment {
-      count_at(steps, moment)
-        == (if period.start <= moment { 1 } else { 0 })
-          - (if stops[at].moment <= moment { 1 } else { 0 })
-    }
-
-    decreases at
-
-    next = stops[at].next
-    steps.push(step_between(stops[at].moment, stops[next].moment))
-    at = next
+  levels = try @search(period)
+  var steps = List<Step>(), stop = period.end
+  for level in reverse levels[..levels.size - 1] {
+    back = @earliest_joined(stop, level) else panic("each level is joined to the one before")
+    steps.push(step_between(back, stop))
+    stop = back
   }
 
+  steps.reverse()
   steps
-}
-
-// A moment that a search reached, and the position of the next stop on its way to the period's end.
-data Stop { moment: Moment, next: Size }
-
-// Searches breadth first from the period's end until it meets the start. Returns the stops in the
-// order that they were reached, so the end is first and the start is last.
-fn Intervals.search(self, period: Period) -> List<Stop>? {
-  claim if result is none { not @can_cover(period) }
-  claim if result is some(stops) { @is_search(stops, period) }
-
-  var stops: List<Stop> = [Stop { moment: period.end, next: 0 }], done = 0
-  var reached = Set.of([period.end])
-  while done < stops.size {
-    decreases @other_ends.size + 1 - done
-    invariant @leads_to(stops, period.end) and not reached.has(period.start)
-    invariant @is_in_order(stops, period.start)
-    invariant every moment: Moment { reached.has(moment) == is_among(stops, stops.size, moment) }
-
-    // No interval leads out of what's been reached, from a stop that's done.
-    invariant every at in 0..done {
-      every other: Moment {
-        if @joins(stops[at].moment, other) { reached.has(other) }
-      }
-    }
-
-    spec here = stops[done].moment
-    others = @ways_on(stops[done].moment, period.start)
-    for seen, other in others {
-      invariant done < stops.size and stops[done].moment == here
-      invariant @leads_to(stops, period.end) and not reached.has(period.start)
-      invariant @is_in_order(stops, period.start)
-      invariant every moment: Moment { reached.has(moment) == is_among(stops, stops.size, moment) }
-      invariant every at in 0..done {
-        every far: Moment {
-          if @joins(stops[at].moment, far) { reached.has(far) }
-        }
-      }
-
-      invariant every at in 0..seen { reached.has(others[at]) }
-
-      if not reached.add(other) { continue }
-      stops.push(Stop { moment: other, next: done })
-      if other == period.start { return stops }
-    }
-
-    proof @stops_are_few(stops, period.end)
-    done += 1
-  }
-
-  proof @split_prevents_cover(stops.map(stop => stop.moment), period)
-  none
-}
-
-// Returns the moments to try from a stop. If an interval leads straight to the search's goal, the
-// rest don't matter, and the start of a run of running totals has very many.
-fn Intervals.ways_on(self, moment: Moment, goal: Moment) -> List<Moment> {
-  claim if @joins(moment, goal) {
-    result == [goal]
-  } else {
-    every other: Moment { result.has(other) == @joins(moment, other) }
-  }
-
-  claim every j in 0..result.size {
-    every i in 0..j { result[i] <= result[j] }
-  }
-
-  here = @other_ends.get(moment) else return []
-  if @other_ends.get(goal) is some(there) {
-    is_joined = if here.size <= there.size { here.has(goal) } else { there.has(moment) }
-    if is_joined { return [goal] }
-  }
-
-  // Sorting keeps the order in which intervals were added from deciding between equal routes.
-  here.sorted()
 }
 
 // For each moment that starts a period which can be covered and lies in the window, returns the
@@ -291,11 +261,11 @@ fn Intervals.reachable_from(self, origin: Moment) -> List<Moment> {
 
     here = moments[done]
     if @other_ends.get(here) is some(others) {
-      for seen, other in others {
+      for seen, other in others.all {
         invariant done < moments.size and moments[done] == here
         invariant @is_partial_search(origin, moments, done)
         invariant every moment: Moment { reached.has(moment) == moments.has(moment) }
-        invariant every at in 0..seen { reached.has(others[at]) }
+        invariant every at in 0..seen { reached.has(others.all[at]) }
 
         proof @route_goes_on(origin, here, other)
         if reached.add(other) { moments.push(other) }
