@@ -73,6 +73,14 @@ for every, step in [(24, 12), (6, 3)]:
 for _ in in_each_order(to_date(12 * YEAR, restart=6 * YEAR)):
     replay("a running total that starts again", rolling(6 * YEAR, 12 * YEAR)[1:])
 
+for _ in in_each_order(rolling(3, DECADE)):
+    outlook("a step that doesn't fit rolling totals", 1, is_found=False)
+
+HOLE = DECADE // 2
+for _ in in_each_order([(a, b) for a, b in rolling(1, DECADE) if a != HOLE]):
+    across = [(HOLE - n, HOLE - n + YEAR) for n in range(YEAR)]
+    replay("year-long totals across a hole", across, is_found=False)
+
 # The rest tries running totals of every shape, alone and among amounts. A total that needs few
 # terms should cost about as much as loading a few rows, however long the issue is.
 HOURS = 48_000
