@@ -81,22 +81,48 @@ for _ in in_each_order([(a, b) for a, b in rolling(1, DECADE) if a != HOLE]):
     across = [(HOLE - n, HOLE - n + YEAR) for n in range(YEAR)]
     replay("year-long totals across a hole", across, is_found=False)
 
-# The rest tries running totals of every shape, alone and among amounts. A total that needs few
-# terms should cost about as much as loading a few rows, however long the issue is.
+# The rest tries issues of many shapes. A total that's unavailable, or that needs few terms, should
+# cost about as much as loading a few rows, however long the issue is.
 HOURS = 48_000
+
+
+def check_pace(name, intervals, queries, is_found=True):
+    """`queries` has several lists of periods, which are timed apart."""
+    publish(random.Random(1).sample(intervals, len(intervals)))
+    loading = replay(name, [])
+    for periods in queries:
+        seconds = replay(f"{name}, {periods[0]}", periods, is_found)
+        assert seconds < 1 + 20 * loading, f"{name}, {periods[0]}: {seconds:.2f} s"
+
+
+# Two sets of intervals that share no moment, either taking turns or one after the other.
+HALF = HOURS // 2
+SHAPES = {
+    "end to end": rolling(1, HALF - 1),
+    "rolling": rolling(2, HALF - 1) + rolling(3, HALF - 1),
+    "to date": to_date(HALF - 1),
+    "since midnight": to_date(HALF - 1, restart=24),
+    "mixed": rolling(1, HALF - 1) + to_date(HALF - 1, every=6),
+}
+PLACINGS = {
+    "taking turns": lambda hour, side: 2 * hour + side,
+    "apart": lambda hour, side: hour + side * HALF,
+}
+for (shape, intervals), (placing, place) in itertools.product(SHAPES.items(), PLACINGS.items()):
+    both = [(place(a, side), place(b, side)) for a, b in intervals for side in [0, 1]]
+    between = [(place(hour, 0), place(hour, 1)) for hour in range(HALF)]
+    check_pace(f"{shape}, {placing}", both, [between], is_found=False)
+
+# Running totals, alone and among amounts.
 for every, runs, is_backward, has_amounts in itertools.product([1, 6], [1, 2, 8], *[[0, 1]] * 2):
     totals = to_date(HOURS, every, restart=HOURS // runs)
     if is_backward:
         totals = [(HOURS - b, HOURS - a) for a, b in totals]
 
-    intervals = totals + (rolling(1, HOURS) if has_amounts else [])
-    publish(random.Random(1).sample(intervals, len(intervals)))
-    name = f"every {every} h, in {runs} runs, backward {is_backward}, amounts {has_amounts}"
-    loading = replay(name, [])
-
     # Among amounts, a period that takes in a whole run still costs as much as that run has totals.
-    for length in [1, 3, 12, HOURS // runs // 2] + ([] if has_amounts else [HOURS // 2]):
-        grid = 1 if has_amounts else every
-        periods = [(a, b) for a, b in rolling(length, HOURS) if a % grid == b % grid == 0]
-        seconds = replay(f"{name}, {length} h long", periods[:: 5 if has_amounts else 1])
-        assert seconds < 1 + 20 * loading, f"{name}, {length} h long: {seconds:.2f} s"
+    lengths = ([1, 3] if has_amounts else [every, 3 * every, HALF]) + [12, HOURS // runs // 2]
+    check_pace(
+        f"every {every} h, in {runs} runs, backward {is_backward}, amounts {has_amounts}",
+        totals + (rolling(1, HOURS) if has_amounts else []),
+        [rolling(length, HOURS)[:: 5 if has_amounts else every] for length in lengths],
+    )
