@@ -5,7 +5,7 @@
 // start to its end, so one search handles back-to-back intervals, running totals and any mix.
 part search, proofs/intervals, proofs/search, proofs/groups
 
-import ./moments { Moments }
+import ./ends { Ends }
 import ./times { Period }
 
 pub table Sign | factor: Int | symbol: Str {
@@ -31,28 +31,10 @@ spec fn times_counted(sign: Sign, period: Period, moment: Moment) -> Int {
   if not period.start <= moment < period.end { 0 } else if sign == :plus { 1 } else { -1 }
 }
 
-// For each moment at which an interval starts or ends, this has the other end of each such
-// interval.
-pub type Intervals { other_ends: Map<Moment, Moments> }
-  claim every a: Moment {
-    every b: Moment { @joins(a, b) == @joins(b, a) }
-  }
+// Two moments are in the same group just when a route leads from one to the other.
+pub type Intervals { ends: Ends }
 
-spec fn Intervals.joins(self, a: Moment, b: Moment) -> Bool {
-  @other_ends.get(a) is some(others) and others.all.has(b)
-}
-
-fn Intervals.are_joined(self, a: Moment, b: Moment) -> Bool {
-  @other_ends.get(a) is some(others) and others.has(b)
-}
-
-// Returns the moments that one interval leads to from this one.
-fn Intervals.onward(self, moment: Moment) -> [Moment] {
-  from self
-
-  others = @other_ends.get(moment) else return []
-  others.all
-}
+spec fn Intervals.joins(self, a: Moment, b: Moment) -> Bool { @ends.joins(a, b) }
 
 pub spec fn Intervals.has(self, period: Period) -> Bool { @joins(period.start, period.end) }
 
@@ -129,7 +111,7 @@ spec fn Intervals.is_away(self, from: Moment, to: Moment, count: Int) -> Bool {
 }
 
 // Whether any interval starts or ends at this moment.
-pub fn Intervals.has_end_at(self, moment: Moment) -> Bool { @other_ends.has(moment) }
+pub fn Intervals.has_end_at(self, moment: Moment) -> Bool { @ends.has(moment) }
 
 pub proof fn Intervals.cover_needs_both_ends(self, period: Period) {
   claim if @can_cover(period) { @has_end_at(period.start) and @has_end_at(period.end) }
@@ -138,13 +120,13 @@ pub proof fn Intervals.cover_needs_both_ends(self, period: Period) {
   if not @has_end_at(period.end) { @split_prevents_cover([period.end], period) }
 }
 
-pub fn Intervals.new() -> Intervals { Intervals { other_ends: Map() } }
+pub fn Intervals.new() -> Intervals { Intervals { ends: Ends.new() } }
 
 pub fn Intervals.add(edit self, period: Period) {
   claim every other: Period { @has(other) == (other == period or (old self).has(other)) }
 
-  @other_ends.get_or_insert(period.start, Moments.new()).add(period.end)
-  @other_ends.get_or_insert(period.end, Moments.new()).add(period.start)
+  @ends.join(period.start, period.end)
+  @ends.merge(period.start, period.end)
 }
 
 // Returns the fewest steps that cover `period`, in order from its start, or none if no steps do.
@@ -156,7 +138,9 @@ pub fn Intervals.cover(self, period: Period) -> List<Step>? {
 
   claim if result is some(steps) { @is_fewest(steps, period) and @is_chosen(steps, period) }
 
-  levels = try @search(period)
+  if @ends.leader(period.start) != @ends.leader(period.end) { return none }
+
+  levels = @search(period)
   var steps = List<Step>(), stop = period.end
   for level in reverse levels[..levels.size - 1] {
     back = @earliest_joined(stop, level) else panic("each level is joined to the one before")
@@ -181,101 +165,15 @@ pub fn Intervals.earliest_ends(self, window: Period) -> Map<Moment, Moment> {
     }
   }
 
-  var ends = Map<Moment, Moment>(), done = Set<Moment>()
-  for moment, _ in @other_ends {
-    invariant @are_ends(ends, window)
-    invariant every start in done { @has_earliest_end(ends, window, start) }
-    invariant every start, _ in @other_ends {
-      _rest.has(start) or done.has(start) or not window.start <= start < window.end
-    }
-
-    if not window.start <= moment < window.end or done.has(moment) { continue }
-    group = @group_of(moment, window)
-    spec before = ends
-    for at in 1..group.size {
-      invariant @are_ends(ends, window)
-      invariant every earlier in 1..at { ends.get(group[earlier - 1]) == group[earlier] }
-      invariant every start: Moment { group.has(start) or ends.get(start) == before.get(start) }
-
-      ends[group[at - 1]] = group[at]
-    }
-
-    prove every at in 0..group.size { @has_earliest_end(ends, window, group[at]) }
-    done.extend(group)
-  }
-
-  prove every period: Period {
-    if @can_cover(period) { @has_end_at(period.start) }
-  } by {
-    @cover_needs_both_ends(period)
-  }
-
-  ends
-}
-
-// Returns the moments in the window, or at its end, that a route joins to this one, in order.
-fn Intervals.group_of(self, origin: Moment, window: Period) -> List<Moment> {
-  claim every moment in result { window.start <= moment <= window.end }
-  claim if window.start <= origin <= window.end { result.has(origin) }
-  claim every j in 0..result.size {
-    every i in 0..j {
-      result[i] < result[j] and @can_cover(Period { start: result[i], end: result[j] })
+  moments = @ends.all().filter(moment => window.start <= moment <= window.end).sorted()
+  var earliest = Map<Moment, Moment>(), latest_by_leader = Map<Moment, Moment>()
+  for moment in moments {
+    if latest_by_leader.put(@ends.leader(moment), moment) is some(start) {
+      earliest[start] = moment
     }
   }
 
-  claim every period: Period {
-    if result.has(period.start) and period.end <= window.end and @can_cover(period) {
-      result.has(period.end)
-    }
-  }
-
-  reachable = @reachable_from(origin)
-  prove every period: Period {
-    if reachable.has(period.start) { reachable.has(period.end) == @can_cover(period) }
-  } by {
-    if reachable.has(period.end) {
-      @covers_between(origin, period)
-    } else {
-      @split_prevents_cover(reachable, period)
-    }
-  }
-
-  reachable.filter(moment => window.start <= moment <= window.end).sorted()
-}
-
-// Returns every moment that a route from this one leads to, including itself, once each.
-fn Intervals.reachable_from(self, origin: Moment) -> List<Moment> {
-  claim result.has(origin) and result.all_distinct(moment => moment)
-  claim every moment in result { @has_route(origin, moment) }
-  claim every moment in result {
-    every other: Moment {
-      if @joins(moment, other) { result.has(other) }
-    }
-  }
-
-  var moments: List<Moment> = [origin], reached = Set.of([origin]), done = 0
-  proof @shows_route([], origin, origin)
-  while done < moments.size {
-    invariant @is_partial_search(origin, moments, done)
-    invariant every moment: Moment { reached.has(moment) == moments.has(moment) }
-
-    here = moments[done]
-    if @other_ends.get(here) is some(others) {
-      for seen, other in others.all {
-        invariant done < moments.size and moments[done] == here
-        invariant @is_partial_search(origin, moments, done)
-        invariant every moment: Moment { reached.has(moment) == moments.has(moment) }
-        invariant every at in 0..seen { reached.has(others.all[at]) }
-
-        proof @route_goes_on(origin, here, other)
-        if reached.add(other) { moments.push(other) }
-      }
-    }
-
-    done += 1
-  }
-
-  moments
+  earliest
 }
 
 fn step_between(from: Moment, to: Moment) -> Step {

@@ -131,3 +131,19 @@ test "a total may cross the point where a running total starts again" {
   expect covering([(24, 40), (0, 16), (0, 8), (24, 32), (0, 24), (24, 48)], 8, 32)
     == "-0..8 +0..24 +24..32"
 }
+
+test "a start's earliest end is the first that a plain search can reach" (seed: u32) {
+  var rng = random.new(u64(seed)), intervals = Intervals.new()
+  published = draw_intervals(edit rng, 20)
+  for (first, last) in published { intervals.add(hours(first, last)) }
+  (from, to) = (rng.below(8), 12 + rng.below(12))
+  found = intervals.earliest_ends(hours(from, to))
+  var expected = Map<Int, Int>()
+  for start in from..to {
+    for end in reverse start + 1..=to {
+      if modeled_route(published, start, end) is not none { expected[start] = end }
+    }
+  }
+
+  expect Map.of_pairs(found.map((start, end) => (hour_of(start), hour_of(end)))) == expected
+}

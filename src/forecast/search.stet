@@ -10,17 +10,16 @@ data Side { levels: List<Set<Moment>>, ways_on: i128 }
 
 // Returns levels that lead from the period's start to its end. Level n has only moments that are n
 // intervals from the start, and has all of those that lie on a shortest route.
-fn Intervals.search(self, period: Period) -> List<Set<Moment>>? {
+fn Intervals.search(self, period: Period) -> List<Set<Moment>> {
+  // A search in vain would go through all that's joined to one of the ends.
+  proved require @can_cover(period)
+
   var from_start = @side_at(period.start), from_end = @side_at(period.end)
   while not @are_adjacent(outermost(from_start.levels), outermost(from_end.levels)) {
     if from_start.ways_on <= from_end.ways_on {
       @spread(edit from_start)
     } else {
       @spread(edit from_end)
-    }
-
-    if outermost(from_start.levels).is_empty() or outermost(from_end.levels).is_empty() {
-      return none
     }
   }
 
@@ -40,7 +39,7 @@ fn outermost(levels: [Set<Moment>]) -> read Set<Moment> {
 }
 
 fn Intervals.side_at(self, origin: Moment) -> Side {
-  Side { levels: [Set.of([origin])], ways_on: @onward(origin).size }
+  Side { levels: [Set.of([origin])], ways_on: @ends.onward(origin).size }
 }
 
 // Adds the next level to a side.
@@ -48,9 +47,9 @@ fn Intervals.spread(self, edit side: Side) {
   known = side.levels.last_items(2)  // An interval can't skip a level, so the rest can't come up.
   var next = Set<Moment>(), ways_on: i128 = 0
   for here in outermost(side.levels) {
-    for other in @onward(here) {
+    for other in @ends.onward(here) {
       if not known.any(level => level.has(other)) and next.add(other) {
-        ways_on += @onward(other).size
+        ways_on += @ends.onward(other).size
       }
     }
   }
@@ -71,11 +70,11 @@ fn Intervals.are_adjacent(self, a: Set<Moment>, b: Set<Moment>) -> Bool {
 // Returns the level's earliest moment that an interval joins to this one. Either the level or this
 // moment's intervals may be very many, so it goes through whichever are fewer.
 fn Intervals.earliest_joined(self, moment: Moment, level: Set<Moment>) -> Moment? {
-  others = @onward(moment)
+  others = @ends.onward(moment)
   var earliest: Moment? = none
   if level.size <= others.size {
     for other in level {
-      if @are_joined(moment, other) { earliest = min(earliest else other, other) }
+      if @ends.are_joined(moment, other) { earliest = min(earliest else other, other) }
     }
   } else {
     for other in others {

@@ -77,38 +77,3 @@ spec fn backward(steps: [Step]) -> [Step] {
 proof fn backward_subtracts(steps: [Step], moment: Moment) {
   claim count_at(backward(steps), moment) == -count_at(steps, moment)
 }
-
-// Whether these are different moments that the origin leads to, and no interval leads anywhere else
-// from the first `done` of them.
-spec fn Intervals.is_partial_search(self, origin: Moment, moments: [Moment], done: Int) -> Bool {
-  0 <= done <= moments.size
-    and moments.has(origin)
-    and moments.all_distinct(moment => moment)
-    and (every moment in moments { @has_route(origin, moment) })
-    and every at in 0..done {
-      every other: Moment {
-        if @joins(moments[at], other) { moments.has(other) }
-      }
-    }
-}
-
-// Whether each entry is a period in the window that can be covered.
-spec fn Intervals.are_ends(self, ends: Map<Moment, Moment>, window: Period) -> Bool {
-  every start, end in ends {
-    window.start <= start < end <= window.end and @can_cover(Period { start, end })
-  }
-}
-
-// Whether no period from `start` that can be covered within the window ends before its entry does.
-spec fn Intervals.has_earliest_end(
-  self,
-  ends: Map<Moment, Moment>,
-  window: Period,
-  start: Moment,
-) -> Bool {
-  every period: Period {
-    if period.start == start and period.end <= window.end and @can_cover(period) {
-      ends.get(start) is some(end) and end <= period.end
-    }
-  }
-}
