@@ -1,4 +1,7 @@
 // The moments at which an issue's intervals start or end: which are joined, and which are grouped.
+//
+// A moment with just one interval is a dead end, which no shortest route passes through. Most ends
+// of running totals are. So it lists the other end of that interval, but needn't be listed there.
 
 import ./moments { Moments }
 
@@ -15,14 +18,20 @@ pub fn Ends.has(self, moment: Moment) -> Bool { @by_moment.has(moment) }
 pub fn Ends.all(self) -> List<Moment> { @by_moment.keys() }
 
 pub spec fn Ends.joins(self, a: Moment, b: Moment) -> Bool {
-  @by_moment.get(a) is some(end) and end.onward.all().has(b)
+  @onward(a).has(b) or @onward(b).has(a)
 }
 
 pub fn Ends.are_joined(self, a: Moment, b: Moment) -> Bool {
-  @by_moment.get(a) is some(end) and end.onward.has(b)
+  claim result == @joins(a, b)
+
+  lists(@by_moment, a, b) or lists(@by_moment, b, a)
 }
 
-// Returns the moments that one interval leads to from this one.
+fn lists(by_moment: Map<Moment, End>, from: Moment, to: Moment) -> Bool {
+  by_moment.get(from) is some(end) and end.onward.has(to)
+}
+
+// Returns the moments that one interval leads to from this one. It may leave out dead ends.
 pub fn Ends.onward(self, moment: Moment) -> [Moment] {
   from self
 
@@ -32,8 +41,15 @@ pub fn Ends.onward(self, moment: Moment) -> [Moment] {
 
 // Joins two moments by an interval. A moment that's new starts in a group of its own.
 pub fn Ends.join(edit self, a: Moment, b: Moment) {
-  list(edit @by_moment, a, b)
-  list(edit @by_moment, b, a)
+  is_a_new = not @has(a)
+  is_b_new = not @has(b)
+
+  // One that was here may have been a dead end until now.
+  if not is_a_new { list(edit @by_moment, @onward(a)[0], a) }
+  if not is_b_new { list(edit @by_moment, @onward(b)[0], b) }
+
+  if is_a_new or not is_b_new { list(edit @by_moment, a, b) }
+  if is_b_new or not is_a_new { list(edit @by_moment, b, a) }
 }
 
 fn list(edit by_moment: Map<Moment, End>, from: Moment, to: Moment) {

@@ -5,7 +5,8 @@
 // fewer intervals to try, until the two are one interval apart.
 part of intervals
 
-// One side of a search. Level n has the moments that are n intervals away from where it began.
+// One side of a search. Level n has the moments that are n intervals away from where it began,
+// apart from dead ends.
 data Side { levels: List<Set<Moment>>, ways_on: i128 }
 
 // Returns levels that lead from the period's start to its end. Level n has only moments that are n
@@ -72,7 +73,9 @@ fn Intervals.are_adjacent(self, a: Set<Moment>, b: Set<Moment>) -> Bool {
 fn Intervals.earliest_joined(self, moment: Moment, level: Set<Moment>) -> Moment? {
   others = @ends.onward(moment)
   var earliest: Moment? = none
-  if level.size <= others.size {
+
+  // Only a side's first level can hold a dead end that `others` leaves out, and its size is 1.
+  if level.size == 1 or level.size < others.size {
     for other in level {
       if @ends.are_joined(moment, other) { earliest = min(earliest else other, other) }
     }
