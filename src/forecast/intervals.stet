@@ -33,6 +33,18 @@ spec fn times_counted(sign: Sign, period: Period, moment: Moment) -> Int {
 
 // Two moments are in the same group just when a route leads from one to the other.
 pub type Intervals { ends: Ends }
+  // No interval leads out of a group.
+  claim every a: Moment {
+    every b: Moment {
+      if @joins(a, b) { @ends.leader_of(a) == @ends.leader_of(b) }
+    }
+  }
+  // And no group can be split without cutting an interval.
+  claim every side: List<Moment> {
+    if @ends.is_closed(side) {
+      every moment: Moment { side.has(moment) == side.has(@ends.leader_of(moment)) }
+    }
+  }
 
 spec fn Intervals.joins(self, a: Moment, b: Moment) -> Bool { @ends.joins(a, b) }
 
@@ -127,6 +139,21 @@ pub fn Intervals.add(edit self, period: Period) {
 
   @ends.join(period.start, period.end)
   @ends.merge(period.start, period.end)
+  prove every a: Moment {
+    every b: Moment {
+      @ends.joins(a, b)
+        == ((a == period.start and b == period.end)
+          or (a == period.end and b == period.start)
+          or (old self).joins(a, b))
+    }
+  }
+
+  // Moments that no interval leads out of now had none before, and hold both new ends or neither.
+  prove every side: List<Moment> {
+    if @ends.is_closed(side) {
+      (old self).ends.is_closed(side) and side.has(period.start) == side.has(period.end)
+    }
+  }
 }
 
 // Returns the fewest steps that cover `period`, in order from its start, or none if no steps do.
@@ -138,6 +165,7 @@ pub fn Intervals.cover(self, period: Period) -> List<Step>? {
 
   claim if result is some(steps) { @is_fewest(steps, period) and @is_chosen(steps, period) }
 
+  proof @groups_decide(period)
   if @ends.leader(period.start) != @ends.leader(period.end) { return none }
 
   levels = @search(period)
@@ -165,15 +193,42 @@ pub fn Intervals.earliest_ends(self, window: Period) -> Map<Moment, Moment> {
     }
   }
 
-  moments = @ends.all().filter(moment => window.start <= moment <= window.end).sorted()
-  var earliest = Map<Moment, Moment>(), latest_by_leader = Map<Moment, Moment>()
-  for moment in moments {
-    if latest_by_leader.put(@ends.leader(moment), moment) is some(start) {
-      earliest[start] = moment
-    }
+  prove every period: Period {
+    @can_cover(period) == (@ends.leader_of(period.start) == @ends.leader_of(period.end))
+      and if @can_cover(period) { @has_end_at(period.start) and @has_end_at(period.end) }
+  } by {
+    @groups_decide(period)
+    @cover_needs_both_ends(period)
   }
 
-  earliest
+  @next_in_groups(@ends.all().filter(moment => window.start <= moment <= window.end).sorted())
+}
+
+// For each of these moments, which are in order, returns the next that's in its group, if any is.
+fn Intervals.next_in_groups(self, moments: [Moment]) -> Map<Moment, Moment> {
+  proved require every j in 0..moments.size {
+    every i in 0..j { moments[i] < moments[j] }
+  }
+
+  claim @are_next_in_groups(result, moments, moments.size)
+
+  var next = Map<Moment, Moment>(), latest_by_leader = Map<Moment, Moment>()
+  for at, moment in moments {
+    invariant @are_next_in_groups(next, moments, at)
+    invariant every leader, latest in latest_by_leader {
+      @ends.leader_of(latest) == leader and any i in 0..at { moments[i] == latest }
+    }
+
+    invariant every i in 0..at {
+      latest_by_leader.get(@ends.leader_of(moments[i])) is some(latest)
+        and moments[i] <= latest
+        and (moments[i] == latest or (next.get(moments[i]) is some(end) and end <= latest))
+    }
+
+    if latest_by_leader.put(@ends.leader(moment), moment) is some(start) { next[start] = moment }
+  }
+
+  next
 }
 
 fn step_between(from: Moment, to: Moment) -> Step {

@@ -1,5 +1,37 @@
-// Why the moments that can be reached from one moment are just those that it can be totaled with.
+// Why a period can be covered just when its ends are in the same group.
 part of intervals
+
+proof fn Intervals.groups_decide(self, period: Period) {
+  claim @can_cover(period) == (@ends.leader_of(period.start) == @ends.leader_of(period.end))
+
+  spec leader = @ends.leader_of(period.start)
+  if leader == @ends.leader_of(period.end) {
+    @shows_route([], period.start, period.start)
+    spec reached = [period.start] + @ends.all().filter(moment => @has_route(period.start, moment))
+    prove every stop in reached {
+      every other: Moment {
+        if @joins(stop, other) { @has_route(period.start, other) }
+      }
+    } by {
+      @route_goes_on(period.start, stop, other)
+    }
+
+    prove every moment: Moment {
+      reached.has(moment)
+        == (moment == period.start or (@ends.has(moment) and @has_route(period.start, moment)))
+    }
+
+    prove @ends.is_closed(reached)
+    prove reached.has(period.start) == reached.has(leader)
+    prove reached.has(period.end)
+    prove @has_route(period.start, period.end)
+  } else {
+    @split_prevents_cover(
+      [period.start] + @ends.all().filter(moment => @ends.leader_of(moment) == leader),
+      period,
+    )
+  }
+}
 
 // Whether the steps count the time from one moment to the other, or subtract it if that's backward.
 spec fn Intervals.is_route(self, steps: [Step], from: Moment, to: Moment) -> Bool {
@@ -28,15 +60,6 @@ proof fn Intervals.route_goes_on(self, origin: Moment, here: Moment, next: Momen
   }
 }
 
-// A period is covered by going from its start back to the origin, and from there to its end.
-proof fn Intervals.covers_between(self, origin: Moment, period: Period) {
-  require @has_route(origin, period.start), @has_route(origin, period.end)
-  claim @can_cover(period)
-
-  @route_goes_back(origin, period.start)
-  @routes_join(period.start, origin, period.end)
-}
-
 proof fn Intervals.routes_join(self, from: Moment, via: Moment, to: Moment) {
   require @has_route(from, via), @has_route(via, to)
   claim @has_route(from, to)
@@ -55,25 +78,25 @@ proof fn Intervals.routes_join(self, from: Moment, via: Moment, to: Moment) {
   }
 }
 
-proof fn Intervals.route_goes_back(self, from: Moment, to: Moment) {
-  require @has_route(from, to)
-  claim @has_route(to, from)
-
-  prove every way: Way {
-    if @is_route(way.steps, from, to) { @has_route(to, from) }
-  } by {
-    prove every moment: Moment {
-      count_at(backward(way.steps), moment) == -count_at(way.steps, moment)
-    } by {
-      backward_subtracts(way.steps, moment)
+// Whether each of the first `count` moments maps to the next of those in its group, if there's one.
+spec fn Intervals.are_next_in_groups(
+  self,
+  next: Map<Moment, Moment>,
+  moments: [Moment],
+  count: Int,
+) -> Bool {
+  0 <= count <= moments.size
+    and (every start, end in next {
+      moments.has(start)
+        and moments.has(end)
+        and start < end
+        and @ends.leader_of(start) == @ends.leader_of(end)
+    })
+    and every j in 0..count {
+      every i in 0..j {
+        if @ends.leader_of(moments[i]) == @ends.leader_of(moments[j]) {
+          next.get(moments[i]) is some(end) and end <= moments[j]
+        }
+      }
     }
-  }
-}
-
-spec fn backward(steps: [Step]) -> [Step] {
-  steps.map(step => Step { ..step, sign: if step.sign == :plus { :minus } else { :plus } })
-}
-
-proof fn backward_subtracts(steps: [Step], moment: Moment) {
-  claim count_at(backward(steps), moment) == -count_at(steps, moment)
 }
