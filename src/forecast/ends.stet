@@ -72,6 +72,11 @@ pub spec fn Ends.is_hidden(self, moment: Moment) -> Bool {
   }
 }
 
+pub proof fn Ends.only_dead_ends_hide(self, moment: Moment, a: Moment, b: Moment) {
+  require @joins(a, moment), @joins(moment, b), a != b
+  claim not @is_hidden(moment)
+}
+
 pub fn Ends.are_joined(self, a: Moment, b: Moment) -> Bool {
   claim result == @joins(a, b)
 

@@ -3,7 +3,7 @@
 // Think of each interval as a road between its two ends. Going along it forward in time adds it,
 // and going backward subtracts it. Intervals cover a period exactly when they make a route from its
 // start to its end, so one search handles back-to-back intervals, running totals and any mix.
-part search, proofs/intervals, proofs/search, proofs/groups
+part search, proofs/intervals, proofs/groups, proofs/within, proofs/search, proofs/fewest
 
 import ./ends { Ends }
 import ./times { Period }
@@ -70,21 +70,26 @@ pub spec fn Intervals.is_fewest(self, steps: [Step], period: Period) -> Bool {
 }
 
 // Whether these are the steps that win any tie. `times_alone_choose` shows that just one list does.
-// They make a shortest route. Going back from the period's end, each of its stops is the earliest
-// moment from which the rest could be as short.
 pub spec fn Intervals.is_chosen(self, steps: [Step], period: Period) -> Bool {
-  @is_away(period.start, period.end, steps.size)
-    and @is_chosen_up_to(steps, period.start, period.end)
+  any stops: List<Moment> { @is_chosen_route(stops, period) and go_along(steps, stops) }
 }
 
-spec fn Intervals.is_chosen_up_to(self, steps: [Step], start: Moment, stop: Moment) -> Bool {
-  decreases steps.size
+spec fn go_along(steps: [Step], stops: [Moment]) -> Bool {
+  steps.size == stops.size - 1 and every n, step in steps {
+    stops[n] != stops[n + 1] and step == step_between(stops[n], stops[n + 1])
+  }
+}
 
-  last = steps.last() else return stop == start
-  rest = steps[..steps.size - 1]
-  last.to() == stop
-    and @is_earliest_way_back(start, stop, last.from(), rest.size)
-    and @is_chosen_up_to(rest, start, last.from())
+// Whether the stops make a shortest route from the period's start to its end. Going back from the
+// end, each is the earliest moment from which the rest could be as short.
+spec fn Intervals.is_chosen_route(self, stops: [Moment], period: Period) -> Bool {
+  stops.size >= 2
+    and stops[0] == period.start
+    and stops[stops.size - 1] == period.end
+    and @is_away(period.start, period.end, stops.size - 1)
+    and every n in 0..stops.size - 1 {
+      @is_earliest_way_back(period.start, stops[n + 1], stops[n], n)
+    }
 }
 
 // Whether `back` is the earliest moment that's joined to `stop` and within `count` of `start`.
@@ -100,16 +105,9 @@ spec fn Intervals.is_earliest_way_back(
   }
 }
 
-spec fn Step.from(self) -> Moment {
-  if @sign == :plus { @period.start } else { @period.end }
-}
-
-spec fn Step.to(self) -> Moment {
-  if @sign == :plus { @period.end } else { @period.start }
-}
-
 // Whether a route of at most `count` intervals leads from one moment to the other.
 spec fn Intervals.is_within(self, from: Moment, to: Moment, count: Int) -> Bool {
+  claim if result { count >= 0 and (from == to or @ends.has(to)) }
   decreases count
 
   if count <= 0 { return count == 0 and from == to }
@@ -168,15 +166,22 @@ pub fn Intervals.cover(self, period: Period) -> List<Step>? {
   proof @groups_decide(period)
   if @ends.leader(period.start) != @ends.leader(period.end) { return none }
 
-  levels = @search(period)
-  var steps = List<Step>(), stop = period.end
-  for level in reverse levels[..levels.size - 1] {
-    back = @earliest_joined(stop, level) else panic("each level is joined to the one before")
-    steps.push(step_between(back, stop))
-    stop = back
+  stops = @route(period)
+  var steps = List<Step>()
+  for n in 0..stops.size - 1 {
+    invariant go_along(steps, stops[..n + 1])
+    invariant every step in steps { @has(step.period) }
+    invariant every moment: Moment {
+      count_at(steps, moment)
+        == (if period.start <= moment { 1 } else { 0 }) - (if stops[n] <= moment { 1 } else { 0 })
+    }
+
+    prove @is_earliest_way_back(period.start, stops[n + 1], stops[n], n)
+    steps.push(step_between(stops[n], stops[n + 1]))
   }
 
-  steps.reverse()
+  prove go_along(steps, stops)
+  proof @shortest_is_fewest(steps, period)
   steps
 }
 
