@@ -57,5 +57,5 @@ None.
 - The limit of 100,000 rows is only for a fixed step. Without one, an outlook has as many rows as
   the issues give it.
 - An outlook's options are checked before any file is read, and that includes the limit on rows.
-- A gap or a conflict among an outlook's rows doesn't decide its sum. Any issue that covers the whole
-  window may give it, even one that's older than the rows'.
+- A gap or a conflict among an outlook's rows doesn't decide its sum. Any issue that covers the
+  whole window may give it, even one that's older than the rows'.

@@ -118,15 +118,20 @@ one.** Rows may be lost without a sign, and a last value of 12.5 may be read as 
 
 Everything is held in memory: ten years of six-hourly issues, with 1.2 million values, take about
 400 MB and 1.5 seconds to load, and a day's total then takes microseconds. The same count of values
-takes up to 1.1 GB if each is for a different place. A total that a gap makes unavailable can take
-time in proportion to the issue's intervals. Terms are added in halves, so one very long number
-among them doesn't slow the rest.
+takes up to 1.1 GB if each is for a different place. An issue can tell at once that it doesn't cover
+a period, however long it is. Terms are added in halves, so one very long number among them doesn't
+slow the rest.
 
-An outlook over all of that archive, or over one issue with 100,000 intervals that are end to end or
-running totals, takes a second or two with loading. Each row costs what its query would, and `--sum`
-is one more query. So **a step that doesn't fit a long issue's overlapping intervals is slow:**
-`--every 1h` on 100,000 rolling three-hour totals takes minutes, since each row searches the issue
-in vain. So do rows that each need thousands of terms.
+An outlook over all of that archive takes a second or two with loading. So does an outlook or a
+replay on one issue with 100,000 intervals, whether they're end to end, rolling totals, running
+totals that may start again, or amounts with a total to date. Each row costs what its query would,
+and `--sum` is one more query. **Two kinds of total are still slow, if you ask for thousands:**
+
+- One that needs thousands of terms.
+- One that has to be searched for among several long runs of running totals, in an issue that also
+  gives the amounts in between. That's when the period takes in a whole run, or when two runs with
+  different starts go on side by side. Each such total takes a millisecond or a few, and more in a
+  longer run.
 
 ## The library
 
@@ -205,16 +210,19 @@ ends after it starts. It's never read as an instant, and both of its ends are ex
 reading and writing CSV, which cell goes in which field, refusing saved answers, leaving out missing
 values, reading and printing numbers, `to_float`, printing times, reading a step, and the command.
 So it's proved of the index that later issues and the order of loading change no answer, but only
-tested of the command.
-There, a row that can't be read stops every answer, even if it was issued later. It's also only
-tested that `replay` gives an outlook's text back, and that `--sum` adds just one line to it.
+tested of the command. There, a row that can't be read stops every answer, even if it was issued
+later. It's also only tested that `replay` gives an outlook's text back, and that `--sum` adds just
+one line to it.
 
 The tests run the commands on drawn files, whose issues have holes, are microseconds apart and are
 spelled in any time zone. They check that adding missing values or later issues changes nothing
-that's printed, and that an outlook replays to the same text. They compare the index and its
-outlooks with a brute-force model, and times with their own calendar. Scripts run the built command
-on the ten-year archive, an issue with 100,000 intervals, a full disk and a closed pipe, and check
-that its time keeps in step with the file's size for each usual way of publishing totals. They don't
-time a mix of those ways in one issue, which can be far slower: REVIEWS.md has a case.
+that's printed, that an outlook replays to the same text, and that no printed answers load as
+forecasts. They compare the index and its outlooks with a brute-force model, the way that wins a tie
+with a plain search, and times with their own calendar.
+
+Speed is only tested. Scripts run the built command on the ten-year archive, an issue with 100,000
+intervals, a full disk and a closed pipe. They check that its time keeps in step with the file's
+size for each usual way of publishing totals, for running totals among amounts, and for totals that
+are unavailable. They don't time the two slow kinds.
 
 NOTES.md has the rules that must always hold, and the smaller ones.
