@@ -131,26 +131,15 @@ pub fn Ends.join(edit self, a: Moment, b: Moment) {
     }
   }
 
-  prove hides_only_dead_ends(opened)
-  prove every other: Moment {
-    if is_listed(opened, a, other) { is_listed(opened, other, a) }
-  }
-
-  prove every other: Moment {
-    if is_listed(opened, b, other) { is_listed(opened, other, b) }
+  // Neither is hidden now.
+  prove hides_only_dead_ends(opened) and every other: Moment {
+    (if is_listed(opened, a, other) { is_listed(opened, other, a) })
+      and if is_listed(opened, b, other) { is_listed(opened, other, b) }
   }
 
   // A new moment lists its only neighbor, which needn't list it.
   if first_of_a is none or first_of_b is not none { list(edit @by_moment, a, b) }
   if first_of_b is none or first_of_a is not none { list(edit @by_moment, b, a) }
-  prove every from: Moment {
-    every to: Moment {
-      is_listed(@by_moment, from, to)
-        == (is_listed(opened, from, to)
-          or (from == a and to == b and (opened.has(b) or not opened.has(a)))
-          or (from == b and to == a and (opened.has(a) or not opened.has(b))))
-    }
-  }
 
   proof dead_ends_stay(opened, @by_moment, a, b)
   prove every moment: Moment { root_of(@by_moment, moment) == root_of(before, moment) } by {

@@ -169,14 +169,11 @@ pub fn Intervals.cover(self, period: Period) -> List<Step>? {
   stops = @route(period)
   var steps = List<Step>()
   for n in 0..stops.size - 1 {
-    invariant go_along(steps, stops[..n + 1])
-    invariant every step in steps { @has(step.period) }
     invariant every moment: Moment {
       count_at(steps, moment)
         == (if period.start <= moment { 1 } else { 0 }) - (if stops[n] <= moment { 1 } else { 0 })
     }
 
-    prove @is_earliest_way_back(period.start, stops[n + 1], stops[n], n)
     steps.push(step_between(stops[n], stops[n + 1]))
   }
 

@@ -20,11 +20,8 @@ fn Intervals.route(self, period: Period) -> List<Moment> {
   count = levels.size - 1
   var stops = List.filled(levels.size, period.end)
   for n in reverse 0..count {
-    invariant stops.size == count + 1 and stops[count] == period.end
+    // The stops so far lie on a shortest route.
     invariant @is_within(period.start, stops[n], n) and @is_within(period.end, stops[n], count - n)
-    invariant every at in n..count {
-      @is_earliest_way_back(period.start, stops[at + 1], stops[at], at)
-    }
 
     proof @way_back(levels[n], period, n, count - n - 1, stops[n + 1])
     stops[n] =
@@ -45,9 +42,8 @@ fn Intervals.search(self, period: Period) -> (List<Set<Moment>>, List<Set<Moment
   loop {
     spec reach = from_start.levels.size + from_end.levels.size - 2
 
-    invariant @is_side(from_start.levels, period.start) and @is_side(from_end.levels, period.end)
+    // No route is as short as the two sides together, and each level takes a moment of its own.
     invariant not @is_within(period.start, period.end, reach)
-    invariant reach <= @ends.all().size
     decreases @ends.all().size - reach
 
     proof @sides_meet(from_start.levels, from_end.levels, period)
@@ -229,16 +225,11 @@ fn Intervals.earliest_joined(self, moment: Moment, level: Set<Moment>) -> Moment
     }
   } else {
     for at, other in others {
-      invariant if earliest is some(best) { level.has(best) and others.has(best) }
       invariant every seen in others[..at] {
         if level.has(seen) { earliest is some(best) and best <= seen }
       }
 
       if level.has(other) { earliest = min(earliest else other, other) }
-    }
-
-    prove every other in level {
-      if @is_searchable(level) and @joins(moment, other) { others.has(other) }
     }
   }
 

@@ -42,9 +42,6 @@ proof fn Intervals.cover_keeps_up(self, cover: [Step], period: Period, count: In
       (if @touches(step, period.start, count - 1) { @touches(step, period.start, count) })
         and if @leaves(step, period.start, count) { not @touches(step, period.start, count - 1) }
     }
-
-    prove cover.count(step => @touches(step, period.start, count - 1))
-      < cover.count(step => @touches(step, period.start, count))
   }
 }
 

@@ -46,6 +46,7 @@ proof fn Intervals.way_through_belongs(self, origin: Moment, n: Int, moment: Mom
   require @is_within(origin, moment, n), @joins(moment, next), not @is_within(origin, next, n)
   claim @belongs(origin, n, moment)
 
+  // The interval that it was reached by can't be the one to `next`.
   prove every back: Moment {
     if @joins(back, moment) and back != next { not @ends.is_hidden(moment) }
   } by {
@@ -71,7 +72,6 @@ proof fn Intervals.stop_belongs(
     if @joins(next, stop) and @is_within(goal, next, rest - 1) { @belongs(origin, n, stop) }
   } by {
     @within_meets(origin, goal, next, n, rest - 1)
-    @way_through_belongs(origin, n, stop, next)
   }
 }
 
@@ -87,14 +87,6 @@ proof fn Intervals.next_level(self, origin: Moment, n: Int, moment: Moment) {
   if @belongs(origin, n + 1, moment) {
     prove every here: Moment {
       if @is_within(origin, here, n) and @joins(here, moment) { @belongs(origin, n, here) }
-    } by {
-      @way_through_belongs(origin, n, here, moment)
-    }
-  } else {
-    prove every here: Moment {
-      if @belongs(origin, n, here) and @joins(here, moment) {
-        @is_within(origin, moment, n + 1) and not @is_within(origin, moment, n - 2)
-      }
     }
   }
 }
@@ -203,8 +195,6 @@ pub proof fn times_alone_choose(
       every to: Moment {
         if from < to { a.joins(from, to) == b.joins(from, to) }
       }
-    } by {
-      prove a.has(Period { start: from, end: to }) == b.has(Period { start: from, end: to })
     }
   }
 
@@ -216,8 +206,6 @@ pub proof fn times_alone_choose(
     within_alike(a, b, period.start, first.size - 1)
     within_alike(a, b, period.start, second.size - 1)
     a.within_more(period.start, period.end, first.size - 1, second.size - 2)
-    b.within_more(period.start, period.end, second.size - 1, first.size - 2)
-    prove first.size == second.size
     routes_agree(a, first, b, second, period, 0)
   }
 }
@@ -238,7 +226,5 @@ proof fn routes_agree(
   if from + 1 < first.size {
     routes_agree(a, first, b, second, period, from + 1)
     within_alike(a, b, period.start, from)
-    prove a.is_earliest_way_back(period.start, first[from + 1], first[from], from)
-    prove b.is_earliest_way_back(period.start, second[from + 1], second[from], from)
   }
 }

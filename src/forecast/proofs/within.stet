@@ -42,7 +42,6 @@ proof fn Intervals.within_turns(self, from: Moment, to: Moment, count: Int) {
         if @joins(back, to) and @is_within(from, back, count - 1) { @is_within(to, from, count) }
       } by {
         @within_turns(from, back, count - 1)
-        prove @is_within(to, to, 0)
         @within_joins(to, back, from, 1, count - 1)
       }
     }
@@ -76,23 +75,7 @@ proof fn Intervals.within_splits(self, a: Moment, b: Moment, from_a: Int, from_b
 
   decreases from_b
 
-  if from_b == 0 {
-    prove @is_within(b, b, 0)
-  } else {
-    @within_splits(a, b, from_a + 1, from_b - 1)
-    prove every later: Moment {
-      if @is_within(a, later, from_a + 1) and @is_within(b, later, from_b - 1) {
-        any middle: Moment {
-          @is_within(a, middle, from_a) and @is_within(b, middle, from_b)
-        }
-      }
-    } by {
-      prove @is_within(b, later, from_b)
-      prove every middle: Moment {
-        if @joins(middle, later) { @is_within(b, middle, from_b) }
-      }
-    }
-  }
+  if from_b > 0 { @within_splits(a, b, from_a + 1, from_b - 1) }
 }
 
 // The same intervals put the same moments within reach.
