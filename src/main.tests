@@ -54,6 +54,48 @@ test "ask shows how a total was built" with scenarios {
   })
 }
 
+test "ask shows terms outside the period, and numbers in their shortest form" with scenarios {
+  rows = """
+    Oslo,rain,{first},{hours(8, 20)},5.00012e-01
+    Oslo,rain,{first},{hours(0, 4)},1.5
+    Oslo,rain,{first},{hours(0, 23)},7
+    Oslo,rain,{first},{hours(0, 20)},2.0
+    Oslo,rain,{first},{hours(0, 4)},1.50
+    """
+  expected = """
+    -0.000012 (issued {first})
+      - 1.5 over {hours(0, 4)}
+      + 2 over {hours(0, 20)}
+      - 0.500012 over {hours(8, 20)}
+    """
+  with_tool(() => {
+    write_file("f.csv", "{header}{rows}\n")
+    expect run_ask("rain", hours(4, 8), hour(-24)) == CommandResult { stdout: "{expected}\n" }
+  })
+}
+
+test "ask finds a total across two running totals that a later row links" with scenarios {
+  rows = """
+    Oslo,rain,{first},{hours(0, 6)},1
+    Oslo,rain,{first},{hours(0, 12)},3
+    Oslo,rain,{first},{hours(0, 3)},0.5
+    Oslo,rain,{first},{hours(24, 30)},4
+    Oslo,rain,{first},{hours(24, 36)},6
+    Oslo,rain,{first},{hours(12, 24)},10
+    """
+  expected = """
+    16 (issued {first})
+      - 1 over {hours(0, 6)}
+      + 3 over {hours(0, 12)}
+      + 10 over {hours(12, 24)}
+      + 4 over {hours(24, 30)}
+    """
+  with_tool(() => {
+    write_file("f.csv", "{header}{rows}\n")
+    expect run_ask("rain", hours(6, 30), hour(-24)) == CommandResult { stdout: "{expected}\n" }
+  })
+}
+
 test "ask says why an answer is unavailable" with scenarios {
   with_tool(() => {
     expect run_ask(each("rain_mm", "unknown"), thursday, "2027-01-04T05:59:59Z")
@@ -61,6 +103,29 @@ test "ask says why an answer is unavailable" with scenarios {
     expect run_ask("rain_mm", noon, noon) == unavailable("no issue had a reading for that instant")
     expect run_ask("rain_mm", "2027-01-07T00:00:00Z/{noon}", monday)
       == unavailable("no single issue had intervals that cover that period exactly")
+  })
+}
+
+test "ask has no reading where two accumulations meet" with scenarios {
+  with_tool(() => {
+    write_file("f.csv", "{header}Oslo,rain,{first},{morning},1\nOslo,rain,{first},{evening},2\n")
+    expect run_ask("rain", noon, hour(-24))
+      == unavailable("no issue had a reading for that instant")
+  })
+}
+
+test "a disputed total isn't taken from its parts, or from an older issue" with scenarios {
+  rows = """
+    Oslo,rain,{first},{thursday},9
+    Oslo,rain,{second},{morning},1
+    Oslo,rain,{second},{evening},2
+    Oslo,rain,{second},{thursday},3
+    Oslo,rain,{second},{thursday},4
+    """
+  with_tool(() => {
+    write_file("f.csv", "{header}{rows}\n")
+    expect run_ask("rain", thursday, hour(-24))
+      == unavailable("the issue of {second} has two values for one valid time")
   })
 }
 
@@ -89,6 +154,19 @@ test "a bad option or file is refused with no answer" with scenarios {
       == refused("bad.csv: line 2: place: can't be blank")
     expect run_ask("rain_mm", noon, monday, "").exit_code == 2
     expect run_command("ask f.csv --place Oslo --quantity rain_mm --valid {noon}").exit_code == 2
+  })
+}
+
+test "an issue time that's finer than a microsecond is refused, and not rounded" with scenarios {
+  rows = """
+    Oslo,rain,{first},{thursday},3
+    Oslo,rain,2027-01-06T00:00:00.0000001Z,{thursday},4
+    """
+  with_tool(() => {
+    write_file("f.csv", "{header}{rows}\n")
+    expect run_ask("rain", thursday, hour(-24)) == refused(
+      "f.csv: line 3: issued: a time can't be finer than a microsecond, or be a leap second"
+    )
   })
 }
 
@@ -130,6 +208,32 @@ test "replay quotes names, and names the issue that has a conflict" with scenari
     write_file("q.csv", "place,quantity,valid,as_of\n{series},{noon},{noon}\n")
     expect run_command("replay q.csv g.csv").stdout.lines()[1..]
       == ["{series},{noon},{noon},conflict,,{monday}"]
+  })
+}
+
+test "replay reads a spreadsheet's file, and its times to the microsecond" with scenarios {
+  place = `"Oslo, Blindern"`
+  forecasts = "\u{feff}value,note,valid,issued,quantity,place\r\n"
+    + "-1.5,corrected,{noon},2027-01-05 09:30:00+0100,temperature_c,{place}\r\n"
+    + ",,,,,\r\n"
+    + "-15,,2027-01-07T13:00:00+01,{second},temperature_c,{place}"
+  query = "{place},temperature_c,{noon}"
+  queries = """
+    as_of,place,quantity,valid
+    2027-01-05T05:59:59.999999Z,{query}
+    2027-01-05T08:29:59.999999Z,{query}
+    2027-01-05T05:00:00-03:30,{query}
+    """
+  answers = """
+    {query},2027-01-05T05:59:59.999999Z,nothing_issued,,
+    {query},2027-01-05T08:29:59.999999Z,found,-15,{second}
+    {query},2027-01-05T08:30:00Z,found,-1.5,2027-01-05T08:30:00Z
+    """
+  with_tool(() => {
+    write_file("f.csv", forecasts)
+    write_file("q.csv", "{queries}\n")
+    expect run_command("replay q.csv f.csv")
+      == CommandResult { stdout: "{answers_header}{answers}\n" }
   })
 }
 
@@ -623,7 +727,7 @@ test "a sum says so if nothing was out" with scenarios {
   ])
 }
 
-// In the next four tests, adding up the rows would mix issues, or give a line that a replay
+// In the next five tests, adding up the rows would mix issues, or give a line that a replay
 // doesn't.
 
 test "a sum under rows from two issues comes whole from one, or is unavailable" with scenarios {
@@ -637,6 +741,19 @@ test "a sum under rows from two issues comes whole from one, or is unavailable" 
     (morning, "found,10,{second}"),
     (evening, "found,2,{first}"),
     (thursday, sum),
+  ])
+}
+
+test "a correction to one row doesn't change the sum" with scenarios {
+  rows = """
+    Oslo,rain,{first},{morning},1
+    Oslo,rain,{first},{evening},2
+    Oslo,rain,{second},{evening},40
+    """
+  expect_sum(rows, "rain", thursday, "", [
+    (morning, "found,1,{first}"),
+    (evening, "found,40,{second}"),
+    (thursday, "found,3,{first}"),
   ])
 }
 
@@ -695,9 +812,20 @@ test "a sum of readings, or a repeated one, is refused before any file is read" 
 }
 
 test "the help lists --sum, and doesn't say that it can be repeated" with scenarios {
+  help = """
+    usage: forecasts outlook [options] FORECASTS...
+    list all that was forecast for a window, as CSV
+      --place NAME        (required)
+      --quantity NAME     (required)
+      --window START/END  the period to list, which doesn't include its end (required)
+      --as-of TIME        ignore everything that was issued after this time (required)
+      --kind NAME         whether to list values at instants, or over periods (one of readings, totals) (required)
+      --every STEP        give a row for each step from the window's start, such as 30m or 24h
+      --sum               end with a line for the whole window's total, from a single issue
+      -h, --help
+    """
   with_tool(() => {
-    help = run_command("outlook --help").stdout
-    expect help.contains("  --sum ") and not help.contains("repeated")
+    expect run_command("outlook --help") == CommandResult { stdout: "{help}\n" }
   })
 }
 
