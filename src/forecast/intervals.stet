@@ -3,9 +3,16 @@
 // Think of each interval as a road between its two ends. Going along it forward in time adds it,
 // and going backward subtracts it. Intervals cover a period exactly when they make a route from its
 // start to its end, so one search handles back-to-back intervals, running totals and any mix.
-part search, proofs/intervals, proofs/groups, proofs/within, proofs/search, proofs/fewest
+part search
+part proofs/leaders
+part proofs/intervals
+part proofs/coverable
+part proofs/within
+part proofs/search
+part proofs/fewest
 
-import ./ends { Ends }
+import ./groups { Groups }
+import ./neighbors { Neighbors }
 import ./times { Period }
 
 pub table Sign | factor: Int | symbol: Str {
@@ -32,21 +39,23 @@ spec fn times_counted(sign: Sign, period: Period, moment: Moment) -> Int {
 }
 
 // Two moments are in the same group just when a route leads from one to the other.
-pub type Intervals { ends: Ends }
+// The groups hold the moments' numbers, since a second Map of moments would slow loading.
+pub type Intervals { neighbors: Neighbors, groups: Groups }
+  claim @groups.size() <= @neighbors.size()
   // No interval leads out of a group.
   claim every a: Moment {
     every b: Moment {
-      if @joins(a, b) { @ends.leader_of(a) == @ends.leader_of(b) }
+      if @joins(a, b) { @leader_of(a) == @leader_of(b) }
     }
   }
   // And no group can be split without cutting an interval.
   claim every side: List<Moment> {
-    if @ends.is_closed(side) {
-      every moment: Moment { side.has(moment) == side.has(@ends.leader_of(moment)) }
+    if @neighbors.is_closed(side) {
+      every moment: Moment { side.has(moment) == side.has(@leader_of(moment)) }
     }
   }
 
-spec fn Intervals.joins(self, a: Moment, b: Moment) -> Bool { @ends.joins(a, b) }
+spec fn Intervals.joins(self, a: Moment, b: Moment) -> Bool { @neighbors.joins(a, b) }
 
 pub spec fn Intervals.has(self, period: Period) -> Bool { @joins(period.start, period.end) }
 
@@ -107,7 +116,7 @@ spec fn Intervals.is_earliest_way_back(
 
 // Whether a route of at most `count` intervals leads from one moment to the other.
 spec fn Intervals.is_within(self, from: Moment, to: Moment, count: Int) -> Bool {
-  claim if result { count >= 0 and (from == to or @ends.has(to)) }
+  claim if result { count >= 0 and (from == to or @neighbors.has(to)) }
   decreases count
 
   if count <= 0 { return count == 0 and from == to }
@@ -121,7 +130,7 @@ spec fn Intervals.is_away(self, from: Moment, to: Moment, count: Int) -> Bool {
 }
 
 // Whether any interval starts or ends at this moment.
-pub fn Intervals.has_end_at(self, moment: Moment) -> Bool { @ends.has(moment) }
+pub fn Intervals.has_end_at(self, moment: Moment) -> Bool { @neighbors.has(moment) }
 
 pub proof fn Intervals.cover_needs_both_ends(self, period: Period) {
   claim if @can_cover(period) { @has_end_at(period.start) and @has_end_at(period.end) }
@@ -130,16 +139,25 @@ pub proof fn Intervals.cover_needs_both_ends(self, period: Period) {
   if not @has_end_at(period.end) { @split_prevents_cover([period.end], period) }
 }
 
-pub fn Intervals.new() -> Intervals { Intervals { ends: Ends.new() } }
+pub fn Intervals.new() -> Intervals {
+  Intervals { neighbors: Neighbors.new(), groups: Groups.new() }
+}
 
 pub fn Intervals.add(edit self, period: Period) {
   claim every other: Period { @has(other) == (other == period or (old self).has(other)) }
 
-  @ends.join(period.start, period.end)
-  @ends.merge(period.start, period.end)
+  (start, end) = @neighbors.join(period.start, period.end)
+  @groups.merge(start, end)
+  prove every moment: Moment {
+    leader_in(@neighbors, old @groups, moment) == (old self).leader_of(moment)
+  } by {
+    leaders_stay(old @neighbors, @neighbors, old @groups, moment)
+  }
+
+  proof leaders_merge(@neighbors, old @groups, @groups, period.start, period.end)
   prove every a: Moment {
     every b: Moment {
-      @ends.joins(a, b)
+      @neighbors.joins(a, b)
         == ((a == period.start and b == period.end)
           or (a == period.end and b == period.start)
           or (old self).joins(a, b))
@@ -148,10 +166,22 @@ pub fn Intervals.add(edit self, period: Period) {
 
   // Moments that no interval leads out of now had none before, and hold both new ends or neither.
   prove every side: List<Moment> {
-    if @ends.is_closed(side) {
-      (old self).ends.is_closed(side) and side.has(period.start) == side.has(period.end)
+    if @neighbors.is_closed(side) {
+      (old self).neighbors.is_closed(side) and side.has(period.start) == side.has(period.end)
     }
   }
+}
+
+spec fn Intervals.leader_of(self, moment: Moment) -> Moment {
+  leader_in(@neighbors, @groups, moment)
+}
+
+// Returns the moment that stands for this one's group.
+fn Intervals.leader(self, moment: Moment) -> Moment {
+  claim result == @leader_of(moment)
+
+  if not @neighbors.has(moment) { return moment }
+  @neighbors.moment_at(@groups.leader(@neighbors.number_of(moment)))
 }
 
 // Returns the fewest steps that cover `period`, in order from its start, or none if no steps do.
@@ -164,7 +194,7 @@ pub fn Intervals.cover(self, period: Period) -> List<Step>? {
   claim if result is some(steps) { @is_fewest(steps, period) and @is_chosen(steps, period) }
 
   proof @groups_decide(period)
-  if @ends.leader(period.start) != @ends.leader(period.end) { return none }
+  if @leader(period.start) != @leader(period.end) { return none }
 
   stops = @route(period)
   var steps = List<Step>()
@@ -196,14 +226,14 @@ pub fn Intervals.earliest_ends(self, window: Period) -> Map<Moment, Moment> {
   }
 
   prove every period: Period {
-    @can_cover(period) == (@ends.leader_of(period.start) == @ends.leader_of(period.end))
+    @can_cover(period) == (@leader_of(period.start) == @leader_of(period.end))
       and if @can_cover(period) { @has_end_at(period.start) and @has_end_at(period.end) }
   } by {
     @groups_decide(period)
     @cover_needs_both_ends(period)
   }
 
-  @next_in_groups(@ends.all().filter(moment => window.start <= moment <= window.end).sorted())
+  @next_in_groups(@neighbors.all().filter(moment => window.start <= moment <= window.end).sorted())
 }
 
 // For each of these moments, which are in order, returns the next that's in its group, if any is.
@@ -218,16 +248,16 @@ fn Intervals.next_in_groups(self, moments: [Moment]) -> Map<Moment, Moment> {
   for at, moment in moments {
     invariant @are_next_in_groups(next, moments, at)
     invariant every leader, latest in latest_by_leader {
-      @ends.leader_of(latest) == leader and any i in 0..at { moments[i] == latest }
+      @leader_of(latest) == leader and any i in 0..at { moments[i] == latest }
     }
 
     invariant every i in 0..at {
-      latest_by_leader.get(@ends.leader_of(moments[i])) is some(latest)
+      latest_by_leader.get(@leader_of(moments[i])) is some(latest)
         and moments[i] <= latest
         and (moments[i] == latest or (next.get(moments[i]) is some(end) and end <= latest))
     }
 
-    if latest_by_leader.put(@ends.leader(moment), moment) is some(start) { next[start] = moment }
+    if latest_by_leader.put(@leader(moment), moment) is some(start) { next[start] = moment }
   }
 
   next

@@ -46,6 +46,7 @@ pub spec fn Issue.mentions(self, moment: Moment) -> Bool {
 
 pub fn Issue.add(edit self, valid: ValidTime, amount: Amount) {
   claim never panics
+  claim terminates
   claim match (old self).statement(valid) {
     none => @statement(valid) == :agreed(amount)
     some(:agreed(earlier)) if earlier == amount => @statement(valid) == :agreed(amount)

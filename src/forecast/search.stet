@@ -7,7 +7,14 @@ part of intervals
 
 // One side of a search. Level n has the moments that are n intervals away from where it began,
 // apart from dead ends.
-data Side { levels: List<Set<Moment>>, ways_on: i128 }
+data Side {
+  levels: List<Set<Moment>>,
+
+  // How many intervals lead on from the last level, which is what it would cost to add another.
+  // It's a sum of sizes, and the prover only knows that each is a Size. An i128 has room for any
+  // such sum, so a search is proved not to overflow.
+  ways_on: i128,
+}
 
 // Returns the moments that the chosen route passes, from the period's start to its end.
 fn Intervals.route(self, period: Period) -> List<Moment> {
@@ -44,7 +51,7 @@ fn Intervals.search(self, period: Period) -> (List<Set<Moment>>, List<Set<Moment
 
     // No route is as short as the two sides together, and each level takes a moment of its own.
     invariant not @is_within(period.start, period.end, reach)
-    decreases @ends.all().size - reach
+    decreases @neighbors.all().size - reach
 
     proof @sides_meet(from_start.levels, from_end.levels, period)
     if @are_adjacent(outermost(from_start.levels), outermost(from_end.levels)) { break }
@@ -109,7 +116,7 @@ fn outermost(levels: [Set<Moment>]) -> read Set<Moment> {
 fn Intervals.side_at(self, origin: Moment) -> Side {
   claim result.levels.size == 1 and @is_side(result.levels, origin)
 
-  Side { levels: [Set.of([origin])], ways_on: @ends.onward(origin).size }
+  Side { levels: [Set.of([origin])], ways_on: @neighbors.onward(origin).size }
 }
 
 // Adds the next level to a side.
@@ -148,7 +155,7 @@ fn Intervals.beyond(self, last: Set<Moment>, before: Set<Moment>) -> (Set<Moment
 
   var next = Set<Moment>(), ways_on: i128 = 0
   for here in last {
-    invariant 0 <= ways_on <= next.size * (1 << 56)
+    invariant 0 <= ways_on <= next.size * Size.largest()
     invariant every moment in next {
       @is_new(moment, last, before) and any from in last { @joins(from, moment) }
     }
@@ -162,16 +169,16 @@ fn Intervals.beyond(self, last: Set<Moment>, before: Set<Moment>) -> (Set<Moment
     }
 
     spec so_far = next
-    others = @ends.onward(here)
+    others = @neighbors.onward(here)
     for at, other in others {
-      invariant 0 <= ways_on <= next.size * (1 << 56)
+      invariant 0 <= ways_on <= next.size * Size.largest()
       invariant every moment: Moment {
         next.has(moment)
           == (so_far.has(moment) or (@is_new(moment, last, before) and others[..at].has(moment)))
       }
 
       if not before.has(other) and not last.has(other) and next.add(other) {
-        ways_on += @ends.onward(other).size
+        ways_on += @neighbors.onward(other).size
       }
     }
   }
@@ -180,7 +187,7 @@ fn Intervals.beyond(self, last: Set<Moment>, before: Set<Moment>) -> (Set<Moment
 }
 
 spec fn Intervals.is_new(self, moment: Moment, last: Set<Moment>, before: Set<Moment>) -> Bool {
-  not last.has(moment) and not before.has(moment) and not @ends.is_hidden(moment)
+  not last.has(moment) and not before.has(moment) and not @neighbors.is_hidden(moment)
 }
 
 // Whether an interval joins a moment of one level to a moment of the other.
@@ -215,13 +222,13 @@ fn Intervals.earliest_joined(self, moment: Moment, level: Set<Moment>) -> Moment
     }
   }
 
-  others = @ends.onward(moment)
+  others = @neighbors.onward(moment)
   var earliest: Moment? = none
 
   // Only a side's first level can hold a dead end that `others` leaves out, and its size is 1.
   if level.size == 1 or level.size < others.size {
     for other in level {
-      if @ends.are_joined(moment, other) { earliest = min(earliest else other, other) }
+      if @neighbors.are_joined(moment, other) { earliest = min(earliest else other, other) }
     }
   } else {
     for at, other in others {

@@ -51,7 +51,8 @@ proof fn Intervals.cover_leaves(self, cover: [Step], period: Period, count: Int)
   claim any step in cover { @leaves(step, period.start, count) }
 
   @within_more(period.start, period.start, 0, count)
-  spec side = [period.start] + @ends.all().filter(moment => @is_within(period.start, moment, count))
+  spec side =
+    [period.start] + @neighbors.all().filter(moment => @is_within(period.start, moment, count))
   prove every moment: Moment { side.has(moment) == @is_within(period.start, moment, count) }
   cover_crosses_as_period(cover, period, side)
   prove any step in cover { crossings(step.sign, step.period, side) != 0 }
@@ -61,27 +62,27 @@ proof fn Intervals.cover_leaves(self, cover: [Step], period: Period, count: Int)
 proof fn Intervals.moments_keep_up(self, period: Period, count: Int) {
   require @can_cover(period), count >= 0, not @is_within(period.start, period.end, count - 1)
   decreases count
-  claim count <= @ends.all().count(moment => @is_within(period.start, moment, count))
+  claim count <= @neighbors.all().count(moment => @is_within(period.start, moment, count))
 
   if count > 0 {
     @moments_keep_up(period, count - 1)
     prove every way: Way {
       if (every step in way.steps { @has(step.period) }) and covers_exactly(way.steps, period) {
-        any moment in @ends.all() { @is_away(period.start, moment, count) }
+        any moment in @neighbors.all() { @is_away(period.start, moment, count) }
       }
     } by {
       @cover_leaves(way.steps, period, count - 1)
       prove every step in way.steps {
         if @leaves(step, period.start, count - 1) {
-          @ends.all().has(step.period.start)
-            and @ends.all().has(step.period.end)
+          @neighbors.all().has(step.period.start)
+            and @neighbors.all().has(step.period.end)
             and (@is_away(period.start, step.period.start, count)
               or @is_away(period.start, step.period.end, count))
         }
       }
     }
 
-    prove @ends.all().count(moment => @is_within(period.start, moment, count - 1))
-      < @ends.all().count(moment => @is_within(period.start, moment, count))
+    prove @neighbors.all().count(moment => @is_within(period.start, moment, count - 1))
+      < @neighbors.all().count(moment => @is_within(period.start, moment, count))
   }
 }

@@ -1,102 +1,84 @@
-// Why a period can be covered just when its ends are in the same group.
-part of intervals
+// Why each number has a leader, and why moving a leader moves its whole group and nothing else.
+//
+// Ranks rise on the way up a tree, and none is above the largest Size. That's why each way up ends,
+// and what each `decreases` counts.
+part of groups
 
-proof fn Intervals.groups_decide(self, period: Period) {
-  claim @can_cover(period) == (@ends.leader_of(period.start) == @ends.leader_of(period.end))
+spec fn parent_of(nodes: [Node], number: Size) -> Size {
+  if number < nodes.size { nodes[number].parent } else { number }
+}
 
-  spec leader = @ends.leader_of(period.start)
-  if leader == @ends.leader_of(period.end) {
-    @shows_route([], period.start, period.start)
-    spec reached = [period.start] + @ends.all().filter(moment => @has_route(period.start, moment))
-    prove every stop in reached {
-      every other: Moment {
-        if @joins(stop, other) { @has_route(period.start, other) }
-      }
-    } by {
-      @route_goes_on(period.start, stop, other)
-    }
+spec fn rank_of(nodes: [Node], number: Size) -> Size {
+  if number < nodes.size { nodes[number].rank } else { 0 }
+}
 
-    prove every moment: Moment {
-      reached.has(moment)
-        == (moment == period.start or (@ends.has(moment) and @has_route(period.start, moment)))
-    }
-
-    prove @ends.is_closed(reached)
-    prove reached.has(period.start) == reached.has(leader)
-    prove reached.has(period.end)
-    prove @has_route(period.start, period.end)
-  } else {
-    @split_prevents_cover(
-      [period.start] + @ends.all().filter(moment => @ends.leader_of(moment) == leader),
-      period,
-    )
+// Whether ranks rise from each number to its parent, so that every way up comes to a root.
+spec fn is_forest(nodes: [Node]) -> Bool {
+  every number: Size {
+    parent_of(nodes, number) == number
+      or rank_of(nodes, number) < rank_of(nodes, parent_of(nodes, number))
   }
 }
 
-// Whether the steps count the time from one moment to the other, or subtract it if that's backward.
-spec fn Intervals.is_route(self, steps: [Step], from: Moment, to: Moment) -> Bool {
-  (every step in steps { @has(step.period) }) and every moment: Moment {
-    count_at(steps, moment)
-      == (if from <= moment { 1 } else { 0 }) - (if to <= moment { 1 } else { 0 })
+spec fn root_of(nodes: [Node], number: Size) -> Size {
+  claim if is_forest(nodes) { parent_of(nodes, result) == result }
+  claim result == number or (number < nodes.size and result < nodes.size)
+  decreases Size.largest() - rank_of(nodes, number)
+
+  parent = parent_of(nodes, number)
+  if rank_of(nodes, number) < rank_of(nodes, parent) { root_of(nodes, parent) } else { number }
+}
+
+// A merge makes one more follower, and raises a rank by one at most. So no rank passes this count.
+spec fn count_followers(nodes: [Node]) -> Int {
+  claim 0 <= result <= nodes.size
+
+  last = nodes.last() else return 0
+  count_followers(nodes[..nodes.size - 1]) + if last.parent != nodes.size - 1 { 1 } else { 0 }
+}
+
+proof fn one_more_follower(before: [Node], after: [Node], lower: Size) {
+  require before.size == after.size
+  require every number, node in after {
+    if number == lower {
+      before[number].parent == lower and node.parent != lower
+    } else {
+      node.parent == before[number].parent
+    }
+  }
+
+  claim count_followers(after) == count_followers(before) + if lower < after.size { 1 } else { 0 }
+
+  if after.size > 0 {
+    one_more_follower(before[..before.size - 1], after[..after.size - 1], lower)
   }
 }
 
-spec fn Intervals.has_route(self, from: Moment, to: Moment) -> Bool {
-  any way: Way { @is_route(way.steps, from, to) }
-}
-
-proof fn Intervals.shows_route(self, steps: [Step], from: Moment, to: Moment) {
-  require @is_route(steps, from, to)
-  claim @has_route(from, to)
-}
-
-proof fn Intervals.route_goes_on(self, origin: Moment, here: Moment, next: Moment) {
-  require @has_route(origin, here), @joins(here, next)
-  claim @has_route(origin, next)
-
-  if here != next {
-    @shows_route([step_between(here, next)], here, next)
-    @routes_join(origin, here, next)
+proof fn roots_stay(before: [Node], after: [Node], number: Size) {
+  require every other: Size {
+    parent_of(after, other) == parent_of(before, other)
+      and rank_of(after, other) == rank_of(before, other)
   }
+
+  claim root_of(after, number) == root_of(before, number)
+  decreases Size.largest() - rank_of(before, number)
+
+  parent = parent_of(before, number)
+  if rank_of(before, number) < rank_of(before, parent) { roots_stay(before, after, parent) }
 }
 
-proof fn Intervals.routes_join(self, from: Moment, via: Moment, to: Moment) {
-  require @has_route(from, via), @has_route(via, to)
-  claim @has_route(from, to)
-
-  prove every first: Way {
-    every second: Way {
-      if @is_route(first.steps, from, via) and @is_route(second.steps, via, to) {
-        @has_route(from, to)
-      }
-    }
-  } by {
-    spec both = first.steps + second.steps
-    prove every moment: Moment {
-      count_at(both, moment) == count_at(first.steps, moment) + count_at(second.steps, moment)
-    }
+proof fn group_moves(before: [Node], after: [Node], lower: Size, upper: Size, number: Size) {
+  require is_forest(before), is_forest(after), lower != upper
+  require parent_of(before, lower) == lower, parent_of(before, upper) == upper
+  require every other: Size {
+    parent_of(after, other) == if other == lower { upper } else { parent_of(before, other) }
   }
-}
 
-// Whether each of the first `count` moments maps to the next of those in its group, if there's one.
-spec fn Intervals.are_next_in_groups(
-  self,
-  next: Map<Moment, Moment>,
-  moments: [Moment],
-  count: Int,
-) -> Bool {
-  0 <= count <= moments.size
-    and (every start, end in next {
-      moments.has(start)
-        and moments.has(end)
-        and start < end
-        and @ends.leader_of(start) == @ends.leader_of(end)
-    })
-    and every j in 0..count {
-      every i in 0..j {
-        if @ends.leader_of(moments[i]) == @ends.leader_of(moments[j]) {
-          next.get(moments[i]) is some(end) and end <= moments[j]
-        }
-      }
-    }
+  claim root_of(after, number)
+    == if root_of(before, number) == lower { upper } else { root_of(before, number) }
+  decreases Size.largest() - rank_of(after, number)
+
+  if parent_of(after, number) != number {
+    group_moves(before, after, lower, upper, parent_of(after, number))
+  }
 }

@@ -7,7 +7,7 @@ part of intervals
 
 proof fn Intervals.split_prevents_cover(self, side: [Moment], period: Period) {
   require side.has(period.start) != side.has(period.end)
-  require @ends.is_closed(side)
+  require @neighbors.is_closed(side)
   claim not @can_cover(period)
 
   prove every way: Way {

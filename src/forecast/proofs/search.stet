@@ -3,7 +3,7 @@ part of intervals
 
 // Whether the moment belongs in level `n` of the side that began at `origin`.
 spec fn Intervals.belongs(self, origin: Moment, n: Int, moment: Moment) -> Bool {
-  @is_away(origin, moment, n) and (n == 0 or not @ends.is_hidden(moment))
+  @is_away(origin, moment, n) and (n == 0 or not @neighbors.is_hidden(moment))
 }
 
 spec fn Intervals.is_side(self, levels: [Set<Moment>], origin: Moment) -> Bool {
@@ -15,7 +15,7 @@ spec fn Intervals.is_side(self, levels: [Set<Moment>], origin: Moment) -> Bool {
 
 // Whether `earliest_joined` can see all of the level.
 spec fn Intervals.is_searchable(self, level: Set<Moment>) -> Bool {
-  level.size == 1 or every moment in level { not @ends.is_hidden(moment) }
+  level.size == 1 or every moment in level { not @neighbors.is_hidden(moment) }
 }
 
 // Whether the level has only moments within `n` intervals of the start, and all of those that are
@@ -48,9 +48,9 @@ proof fn Intervals.way_through_belongs(self, origin: Moment, n: Int, moment: Mom
 
   // The interval that it was reached by can't be the one to `next`.
   prove every back: Moment {
-    if @joins(back, moment) and back != next { not @ends.is_hidden(moment) }
+    if @joins(back, moment) and back != next { not @neighbors.is_hidden(moment) }
   } by {
-    @ends.only_dead_ends_hide(moment, back, next)
+    @neighbors.only_dead_ends_hide(moment, back, next)
   }
 }
 
@@ -79,7 +79,7 @@ proof fn Intervals.stop_belongs(
 proof fn Intervals.next_level(self, origin: Moment, n: Int, moment: Moment) {
   require n >= 0
   claim @belongs(origin, n + 1, moment)
-    == (not @ends.is_hidden(moment)
+    == (not @neighbors.is_hidden(moment)
       and not @belongs(origin, n, moment)
       and not @belongs(origin, n - 1, moment)
       and any here: Moment { @belongs(origin, n, here) and @joins(here, moment) })
