@@ -3,13 +3,20 @@
 // Think of each interval as a road between its two ends. Going along it forward in time adds it,
 // and going backward subtracts it. Intervals cover a period exactly when they make a route from its
 // start to its end, so one search handles back-to-back intervals, running totals and any mix.
-part search
-part proofs/leaders
-part proofs/intervals
-part proofs/coverable
-part proofs/within
-part proofs/search
-part proofs/fewest
+//
+// A cover is a list of steps that add and subtract intervals, as in `covers_exactly` and
+// `can_cover`. That's what callers are promised. A route goes from moment to moment, as in
+// `is_within` and `is_away`. That's what the search finds. proofs/coverable shows that there's a
+// cover just when there's a route, and proofs/fewest that the shortest route is the shortest cover.
+//
+// Read this file first, and then its parts in this order.
+part search            // The code that finds the shortest route.
+part proofs/routes     // How routes are joined, turned around and split.
+part proofs/search     // The search finds the shortest route, and just one is chosen.
+part proofs/splits     // There's no cover where no interval leads across.
+part proofs/fewest     // No cover has fewer steps than the shortest route.
+part proofs/leaders    // The groups of numbers can be read as groups of moments.
+part proofs/coverable  // Each route gives a cover, so the groups tell whether there is one.
 
 import ./groups { Groups }
 import ./neighbors { Neighbors }
@@ -38,14 +45,14 @@ spec fn times_counted(sign: Sign, period: Period, moment: Moment) -> Int {
   if not period.start <= moment < period.end { 0 } else if sign == :plus { 1 } else { -1 }
 }
 
-// Two moments are in the same group just when a route leads from one to the other.
-// The groups hold the moments' numbers, since a second Map of moments would slow loading.
+// Two moments are in the same group just when a route leads from one to the other. The groups hold
+// the moments' numbers, since a second Map of moments would slow loading.
 pub type Intervals { neighbors: Neighbors, groups: Groups }
   claim @groups.size() <= @neighbors.size()
   // No interval leads out of a group.
   claim every a: Moment {
     every b: Moment {
-      if @joins(a, b) { @leader_of(a) == @leader_of(b) }
+      if @neighbors.joins(a, b) { @leader_of(a) == @leader_of(b) }
     }
   }
   // And no group can be split without cutting an interval.
@@ -55,9 +62,9 @@ pub type Intervals { neighbors: Neighbors, groups: Groups }
     }
   }
 
-spec fn Intervals.joins(self, a: Moment, b: Moment) -> Bool { @neighbors.joins(a, b) }
-
-pub spec fn Intervals.has(self, period: Period) -> Bool { @joins(period.start, period.end) }
+pub spec fn Intervals.has(self, period: Period) -> Bool {
+  @neighbors.joins(period.start, period.end)
+}
 
 // Whether there's any way at all to add and subtract these intervals to get the period.
 pub spec fn Intervals.can_cover(self, period: Period) -> Bool {
@@ -66,7 +73,7 @@ pub spec fn Intervals.can_cover(self, period: Period) -> Bool {
   }
 }
 
-// Steps with no limit on their count, unlike a List's, so that any two ways can be joined.
+// Steps with no limit on their count, unlike a List's, so that there's always room for one more.
 spec data Way { steps: List<Step> }
 
 // Whether no way to cover the period takes fewer intervals than these steps do.
@@ -109,8 +116,8 @@ spec fn Intervals.is_earliest_way_back(
   back: Moment,
   count: Int,
 ) -> Bool {
-  @joins(back, stop) and @is_within(start, back, count) and every other: Moment {
-    if @joins(other, stop) and @is_within(start, other, count) { back <= other }
+  @neighbors.joins(back, stop) and @is_within(start, back, count) and every other: Moment {
+    if @neighbors.joins(other, stop) and @is_within(start, other, count) { back <= other }
   }
 }
 
@@ -120,8 +127,9 @@ spec fn Intervals.is_within(self, from: Moment, to: Moment, count: Int) -> Bool 
   decreases count
 
   if count <= 0 { return count == 0 and from == to }
-  @is_within(from, to, count - 1)
-    or any via: Moment { @joins(via, to) and @is_within(from, via, count - 1) }
+  @is_within(from, to, count - 1) or any via: Moment {
+    @neighbors.joins(via, to) and @is_within(from, via, count - 1)
+  }
 }
 
 // Whether the shortest route has just `count` intervals.
@@ -160,7 +168,7 @@ pub fn Intervals.add(edit self, period: Period) {
       @neighbors.joins(a, b)
         == ((a == period.start and b == period.end)
           or (a == period.end and b == period.start)
-          or (old self).joins(a, b))
+          or (old self).neighbors.joins(a, b))
     }
   }
 
@@ -261,6 +269,29 @@ fn Intervals.next_in_groups(self, moments: [Moment]) -> Map<Moment, Moment> {
   }
 
   next
+}
+
+// Whether each of the first `count` moments maps to the next of those in its group, if there's one.
+spec fn Intervals.are_next_in_groups(
+  self,
+  next: Map<Moment, Moment>,
+  moments: [Moment],
+  count: Int,
+) -> Bool {
+  0 <= count <= moments.size
+    and (every start, end in next {
+      moments.has(start)
+        and moments.has(end)
+        and start < end
+        and @leader_of(start) == @leader_of(end)
+    })
+    and every j in 0..count {
+      every i in 0..j {
+        if @leader_of(moments[i]) == @leader_of(moments[j]) {
+          next.get(moments[i]) is some(end) and end <= moments[j]
+        }
+      }
+    }
 }
 
 fn step_between(from: Moment, to: Moment) -> Step {

@@ -150,19 +150,19 @@ fn Intervals.spread(self, edit side: Side) {
 fn Intervals.beyond(self, last: Set<Moment>, before: Set<Moment>) -> (Set<Moment>, i128) {
   claim every moment: Moment {
     result.0.has(moment)
-      == (@is_new(moment, last, before) and any here in last { @joins(here, moment) })
+      == (@is_new(moment, last, before) and any here in last { @neighbors.joins(here, moment) })
   }
 
   var next = Set<Moment>(), ways_on: i128 = 0
   for here in last {
     invariant 0 <= ways_on <= next.size * Size.largest()
     invariant every moment in next {
-      @is_new(moment, last, before) and any from in last { @joins(from, moment) }
+      @is_new(moment, last, before) and any from in last { @neighbors.joins(from, moment) }
     }
 
     invariant every from in last {
       every moment: Moment {
-        if @is_new(moment, last, before) and @joins(from, moment) {
+        if @is_new(moment, last, before) and @neighbors.joins(from, moment) {
           _rest.has(from) or next.has(moment)
         }
       }
@@ -206,7 +206,8 @@ fn Intervals.joined_part(self, level: Set<Moment>, other: Set<Moment>) -> Set<Mo
   proved require @is_searchable(level) and @is_searchable(other)
   claim @is_searchable(result)
   claim every moment: Moment {
-    result.has(moment) == (level.has(moment) and any back in other { @joins(moment, back) })
+    result.has(moment)
+      == (level.has(moment) and any back in other { @neighbors.joins(moment, back) })
   }
 
   level.filter(moment => @earliest_joined(moment, other) is not none)
@@ -215,10 +216,10 @@ fn Intervals.joined_part(self, level: Set<Moment>, other: Set<Moment>) -> Set<Mo
 // Returns the level's earliest moment that an interval joins to this one. Either the level or this
 // moment's intervals may be very many, so it goes through whichever are fewer.
 fn Intervals.earliest_joined(self, moment: Moment, level: Set<Moment>) -> Moment? {
-  claim if result is some(earliest) { level.has(earliest) and @joins(moment, earliest) }
+  claim if result is some(earliest) { level.has(earliest) and @neighbors.joins(moment, earliest) }
   claim if @is_searchable(level) {
     every other in level {
-      if @joins(moment, other) { result is some(earliest) and earliest <= other }
+      if @neighbors.joins(moment, other) { result is some(earliest) and earliest <= other }
     }
   }
 

@@ -1,4 +1,7 @@
 // Why a period can be covered just when its ends are in the same group.
+//
+// If they are, a route joins them, and going along it gives a cover. If they aren't, the start's
+// group is one side of a split.
 part of intervals
 
 proof fn Intervals.groups_decide(self, period: Period) {
@@ -6,26 +9,26 @@ proof fn Intervals.groups_decide(self, period: Period) {
 
   spec leader = @leader_of(period.start)
   if leader == @leader_of(period.end) {
-    @shows_route([], period.start, period.start)
+    prove @is_within(period.start, period.start, Length { count: 0 }.count)
     spec reached =
-      [period.start] + @neighbors.all().filter(moment => @has_route(period.start, moment))
+      [period.start] + @neighbors.all().filter(moment => @is_reachable(period.start, moment))
     prove every stop in reached {
       every other: Moment {
-        if @joins(stop, other) { @has_route(period.start, other) }
+        if @neighbors.joins(stop, other) { @is_reachable(period.start, other) }
       }
     } by {
       @route_goes_on(period.start, stop, other)
     }
 
-    prove every moment: Moment {
-      reached.has(moment)
-        == (moment == period.start or (@neighbors.has(moment) and @has_route(period.start, moment)))
-    }
-
+    prove every moment: Moment { reached.has(moment) == @is_reachable(period.start, moment) }
     prove @neighbors.is_closed(reached)
     prove reached.has(period.start) == reached.has(leader)
     prove reached.has(period.end)
-    prove @has_route(period.start, period.end)
+    prove every length: Length {
+      if @is_within(period.start, period.end, length.count) { @can_cover(period) }
+    } by {
+      @route_gives_steps(period.start, period.end, length.count)
+    }
   } else {
     @split_prevents_cover(
       [period.start] + @neighbors.all().filter(moment => @leader_of(moment) == leader),
@@ -34,70 +37,69 @@ proof fn Intervals.groups_decide(self, period: Period) {
   }
 }
 
-// Whether the steps count the time from one moment to the other, or subtract it if that's backward.
-spec fn Intervals.is_route(self, steps: [Step], from: Moment, to: Moment) -> Bool {
+// Whether a route of any length leads from one moment to the other.
+spec fn Intervals.is_reachable(self, from: Moment, to: Moment) -> Bool {
+  any length: Length { @is_within(from, to, length.count) }
+}
+
+// A count with no limit, unlike an Int's, so that any route can be made longer.
+spec data Length { count: Int }
+
+proof fn Intervals.route_goes_on(self, origin: Moment, here: Moment, next: Moment) {
+  require @is_reachable(origin, here), @neighbors.joins(here, next)
+  claim @is_reachable(origin, next)
+
+  prove every length: Length {
+    if @is_within(origin, here, length.count) {
+      @is_within(origin, next, Length { count: length.count + 1 }.count)
+    }
+  }
+}
+
+// Going along a route adds or subtracts each of its intervals.
+proof fn Intervals.route_gives_steps(self, from: Moment, to: Moment, count: Int) {
+  require @is_within(from, to, count)
+  claim any way: Way { @counts_between(way.steps, from, to) }
+  decreases count
+
+  if count == 0 {
+    prove @counts_between(Way { steps: [] }.steps, from, to)
+  } else if @is_within(from, to, count - 1) {
+    @route_gives_steps(from, to, count - 1)
+  } else {
+    prove every via: Moment {
+      if @neighbors.joins(via, to) and @is_within(from, via, count - 1) {
+        any way: Way { @counts_between(way.steps, from, to) }
+      }
+    } by {
+      @route_gives_steps(from, via, count - 1)
+      @one_more_step(from, via, to)
+    }
+  }
+}
+
+proof fn Intervals.one_more_step(self, from: Moment, via: Moment, to: Moment) {
+  require @neighbors.joins(via, to), any way: Way { @counts_between(way.steps, from, via) }
+  claim any way: Way { @counts_between(way.steps, from, to) }
+
+  spec last = [step_between(via, to)]
+  prove @counts_between(last, via, to)
+  prove every way: Way {
+    if @counts_between(way.steps, from, via) {
+      @counts_between(Way { steps: way.steps + last }.steps, from, to)
+    }
+  } by {
+    prove every moment: Moment {
+      count_at(way.steps + last, moment) == count_at(way.steps, moment) + count_at(last, moment)
+    }
+  }
+}
+
+// Whether the steps cover the time from one moment to the other. A route may go back in time, so
+// this also lets that time be empty, or be subtracted.
+spec fn Intervals.counts_between(self, steps: [Step], from: Moment, to: Moment) -> Bool {
   (every step in steps { @has(step.period) }) and every moment: Moment {
     count_at(steps, moment)
       == (if from <= moment { 1 } else { 0 }) - (if to <= moment { 1 } else { 0 })
   }
-}
-
-spec fn Intervals.has_route(self, from: Moment, to: Moment) -> Bool {
-  any way: Way { @is_route(way.steps, from, to) }
-}
-
-proof fn Intervals.shows_route(self, steps: [Step], from: Moment, to: Moment) {
-  require @is_route(steps, from, to)
-  claim @has_route(from, to)
-}
-
-proof fn Intervals.route_goes_on(self, origin: Moment, here: Moment, next: Moment) {
-  require @has_route(origin, here), @joins(here, next)
-  claim @has_route(origin, next)
-
-  if here != next {
-    @shows_route([step_between(here, next)], here, next)
-    @routes_join(origin, here, next)
-  }
-}
-
-proof fn Intervals.routes_join(self, from: Moment, via: Moment, to: Moment) {
-  require @has_route(from, via), @has_route(via, to)
-  claim @has_route(from, to)
-
-  prove every first: Way {
-    every second: Way {
-      if @is_route(first.steps, from, via) and @is_route(second.steps, via, to) {
-        @has_route(from, to)
-      }
-    }
-  } by {
-    spec both = first.steps + second.steps
-    prove every moment: Moment {
-      count_at(both, moment) == count_at(first.steps, moment) + count_at(second.steps, moment)
-    }
-  }
-}
-
-// Whether each of the first `count` moments maps to the next of those in its group, if there's one.
-spec fn Intervals.are_next_in_groups(
-  self,
-  next: Map<Moment, Moment>,
-  moments: [Moment],
-  count: Int,
-) -> Bool {
-  0 <= count <= moments.size
-    and (every start, end in next {
-      moments.has(start)
-        and moments.has(end)
-        and start < end
-        and @leader_of(start) == @leader_of(end)
-    })
-    and every j in 0..count {
-      every i in 0..j {
-        if @leader_of(moments[i]) == @leader_of(moments[j]) {
-          next.get(moments[i]) is some(end) and end <= moments[j]
-        }
-      }
-    }
 }

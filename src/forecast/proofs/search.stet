@@ -37,18 +37,20 @@ spec fn Intervals.is_on_the_way(
 
 spec fn Intervals.have_join(self, a: Set<Moment>, b: Set<Moment>) -> Bool {
   any from in a {
-    any to in b { @joins(from, to) }
+    any to in b { @neighbors.joins(from, to) }
   }
 }
 
 // A moment that was reached by one interval and leads on by another isn't a dead end.
 proof fn Intervals.way_through_belongs(self, origin: Moment, n: Int, moment: Moment, next: Moment) {
-  require @is_within(origin, moment, n), @joins(moment, next), not @is_within(origin, next, n)
+  require @is_within(origin, moment, n),
+    @neighbors.joins(moment, next),
+    not @is_within(origin, next, n)
   claim @belongs(origin, n, moment)
 
   // The interval that it was reached by can't be the one to `next`.
   prove every back: Moment {
-    if @joins(back, moment) and back != next { not @neighbors.is_hidden(moment) }
+    if @neighbors.joins(back, moment) and back != next { not @neighbors.is_hidden(moment) }
   } by {
     @neighbors.only_dead_ends_hide(moment, back, next)
   }
@@ -69,7 +71,9 @@ proof fn Intervals.stop_belongs(
 
   @within_meets(origin, goal, stop, n, rest - 1)
   prove every next: Moment {
-    if @joins(next, stop) and @is_within(goal, next, rest - 1) { @belongs(origin, n, stop) }
+    if @neighbors.joins(next, stop) and @is_within(goal, next, rest - 1) {
+      @belongs(origin, n, stop)
+    }
   } by {
     @within_meets(origin, goal, next, n, rest - 1)
   }
@@ -82,11 +86,13 @@ proof fn Intervals.next_level(self, origin: Moment, n: Int, moment: Moment) {
     == (not @neighbors.is_hidden(moment)
       and not @belongs(origin, n, moment)
       and not @belongs(origin, n - 1, moment)
-      and any here: Moment { @belongs(origin, n, here) and @joins(here, moment) })
+      and any here: Moment { @belongs(origin, n, here) and @neighbors.joins(here, moment) })
 
   if @belongs(origin, n + 1, moment) {
     prove every here: Moment {
-      if @is_within(origin, here, n) and @joins(here, moment) { @belongs(origin, n, here) }
+      if @is_within(origin, here, n) and @neighbors.joins(here, moment) {
+        @belongs(origin, n, here)
+      }
     }
   }
 }
@@ -116,7 +122,7 @@ proof fn Intervals.sides_meet(
     } by {
       @within_meets(period.start, period.end, a, n, m)
       prove every b: Moment {
-        if @joins(b, a) and @is_within(period.end, b, m) {
+        if @neighbors.joins(b, a) and @is_within(period.end, b, m) {
           from_start[n].has(a) and from_end[m].has(b)
         }
       } by {
@@ -127,7 +133,7 @@ proof fn Intervals.sides_meet(
     }
   } else {
     prove every a in from_start[n] {
-      every b in from_end[m] { not @joins(a, b) }
+      every b in from_end[m] { not @neighbors.joins(a, b) }
     } by {
       @within_meets(period.start, period.end, b, n + 1, m)
     }
@@ -164,9 +170,9 @@ proof fn Intervals.way_back(
   require @is_on_the_way(level, period, n, rest + 1), n >= 0
   require @is_within(period.start, stop, n + 1), @is_within(period.end, stop, rest)
   require not @is_within(period.start, period.end, n + rest)
-  claim any back in level { @joins(stop, back) }
+  claim any back in level { @neighbors.joins(stop, back) }
   claim every back: Moment {
-    if @joins(stop, back) {
+    if @neighbors.joins(stop, back) {
       @is_within(period.end, back, rest + 1)
         and level.has(back) == @is_within(period.start, back, n)
     }
@@ -174,7 +180,7 @@ proof fn Intervals.way_back(
 
   @within_meets(period.start, period.end, stop, n, rest)
   prove every back: Moment {
-    if @joins(stop, back) { @is_within(period.end, back, rest + 1) }
+    if @neighbors.joins(stop, back) { @is_within(period.end, back, rest + 1) }
   }
 }
 
@@ -193,7 +199,7 @@ pub proof fn times_alone_choose(
   prove join_alike(a, b) by {
     prove every from: Moment {
       every to: Moment {
-        if from < to { a.joins(from, to) == b.joins(from, to) }
+        if from < to { a.neighbors.joins(from, to) == b.neighbors.joins(from, to) }
       }
     }
   }

@@ -1,8 +1,7 @@
-// Why a search that finds no route has missed no way to add and subtract intervals.
+// Why a period has no cover if its ends are on the two sides of a split that no interval crosses.
 //
-// The moments that it reached are one side of a split that no interval crosses. So however
-// intervals are combined, as many of them lead out of that side as into it. But a period with only
-// one end on that side leads out or in, so nothing can add up to it.
+// However steps are combined, those that cover a period lead out of any set of moments just as the
+// period does. A period with only one end on a side leads out of it or in, so some step must too.
 part of intervals
 
 proof fn Intervals.split_prevents_cover(self, side: [Moment], period: Period) {

@@ -39,7 +39,9 @@ proof fn Intervals.within_turns(self, from: Moment, to: Moment, count: Int) {
       @within_turns(from, to, count - 1)
     } else {
       prove every back: Moment {
-        if @joins(back, to) and @is_within(from, back, count - 1) { @is_within(to, from, count) }
+        if @neighbors.joins(back, to) and @is_within(from, back, count - 1) {
+          @is_within(to, from, count)
+        }
       } by {
         @within_turns(from, back, count - 1)
         @within_joins(to, back, from, 1, count - 1)
@@ -89,6 +91,6 @@ proof fn within_alike(a: Intervals, b: Intervals, from: Moment, count: Int) {
 
 spec fn join_alike(a: Intervals, b: Intervals) -> Bool {
   every from: Moment {
-    every to: Moment { a.joins(from, to) == b.joins(from, to) }
+    every to: Moment { a.neighbors.joins(from, to) == b.neighbors.joins(from, to) }
   }
 }
