@@ -3,7 +3,7 @@ import ./forecast { Index }
 import ./times { Period }
 
 const header = "place,quantity,issued,valid,value\n"
-const monday = "2027-01-04T06:00:00Z"
+const first = "2027-01-04T06:00:00Z"  // The first issue, as in the command's tests.
 const thursday = "2027-01-07T00:00:00Z/2027-01-08T00:00:00Z"
 
 fn values_in(text: Str) -> List<Value> {
@@ -19,10 +19,10 @@ fn problem_in(text: Str) -> Text {
 
 test "columns are found by name, as a spreadsheet saves them" {
   text = "\u{feff}value,note,valid,issued,quantity,place\r\n"
-    + "4,wet,{thursday},{monday},rain,\"Oslo, Blindern\"\r\n,,,,,\r\n\r\n"
+    + "4,wet,{thursday},{first},rain,\"Oslo, Blindern\"\r\n,,,,,\r\n\r\n"
   expected = Value {
     series: Series { place: "Oslo, Blindern", quantity: "rain" },
-    issued: parse_moment(monday),
+    issued: parse_moment(first),
     valid: parse_valid_time(thursday),
     amount: Amount.from_int(4),
   }
@@ -31,34 +31,34 @@ test "columns are found by name, as a spreadsheet saves them" {
 }
 
 test "the rows after a blank one are still read" {
-  row = "Oslo,rain,{monday},{thursday},4\n"
+  row = "Oslo,rain,{first},{thursday},4\n"
   expect values_in("{header}{row}{each(",,,,", "")}\n{row}").size == 2
 
-  query = "Oslo,rain,{thursday},{monday}\n"
+  query = "Oslo,rain,{thursday},{first}\n"
   expect read_queries("place,quantity,valid,as_of\n{query}{each(",,,", "")}\n{query}").size == 2
 }
 
 test "a row of empty cells is skipped above the header too, and whatever its width" {
-  row = "Oslo,rain,{monday},{thursday},4\n"
+  row = "Oslo,rain,{first},{thursday},4\n"
   expect values_in(each(",,,,\n{header}{row}", "{header},,\n{row}")) == values_in(header + row)
 }
 
 test "columns that are ignored may share a name" {
-  row = "Oslo,rain,{monday},{thursday},4\n"
+  row = "Oslo,rain,{first},{thursday},4\n"
   expect values_in("flag,flag,{header}a,b,{row}") == values_in(header + row)
 }
 
 // Tidying a name would merge two places or quantities, and then a total could mix them.
 test "a name is kept exactly, unless it's blank" {
   name = each("oslo", "OSLO", " Oslo", "Oslo ", "Tromsø")
-  expect values_in("{header}{name},{name},{monday},{thursday},4")[0].series
+  expect values_in("{header}{name},{name},{first},{thursday},4")[0].series
     == Series { place: name, quantity: name }
-  expect problem_in("{header}{name}, ,{monday},{thursday},4") == "line 2: quantity: can't be blank"
+  expect problem_in("{header}{name}, ,{first},{thursday},4") == "line 2: quantity: can't be blank"
 }
 
 test "a second issue time, or a decimal comma, isn't guessed at" {
   expect problem_in("issued,{header}") == "line 1: two columns have the same name"
-  expect problem_in("{header}Oslo,rain,{monday},{thursday},4,5")
+  expect problem_in("{header}Oslo,rain,{first},{thursday},4,5")
     == "line 2: a row has a different number of cells than the header"
 }
 
@@ -70,13 +70,13 @@ test "a file needs its header, even if it has no rows" {
 }
 
 test "a bad cell is reported with its line and column" {
-  good = "{header}Oslo,rain,{monday},{thursday},4\n"
-  expect problem_in("{good},rain,{monday},{thursday},4") == "line 3: place: can't be blank"
+  good = "{header}Oslo,rain,{first},{thursday},4\n"
+  expect problem_in("{good},rain,{first},{thursday},4") == "line 3: place: can't be blank"
   expect problem_in("{good}Oslo,rain,2027-01-04,{thursday},4")
     == "line 3: issued: expected a time with its zone, such as 2027-01-04T06:00:00Z"
-  expect problem_in("{good}Oslo,rain,{monday},{monday}/{monday},4")
+  expect problem_in("{good}Oslo,rain,{first},{first}/{first},4")
     == "line 3: valid: a period has to end after it starts"
-  expect problem_in("{good}Oslo,rain,{monday},{thursday},{each("inf", "N/A", "-NaN", " ")}")
+  expect problem_in("{good}Oslo,rain,{first},{thursday},{each("inf", "N/A", "-NaN", " ")}")
     == "line 3: value: expected a number, such as -3.5 or 1.2e-05"
 }
 
@@ -89,13 +89,13 @@ const missing: List<Text> = [
 fn texts_of(characters: Str, size: Int) -> List<Text> {
   if size == 0 { return [""] }
   shorter = texts_of(characters, size - 1)
-  [""] + characters.char_list().flat_map(first => shorter.map(rest => "{first}{rest}"))
+  [""] + characters.char_list().flat_map(head => shorter.map(rest => "{head}{rest}"))
 }
 
 test "a value that isn't a number is left out if it's missing, and otherwise refused" {
-  good = "Oslo,rain,{monday},{thursday},4\n"
+  good = "Oslo,rain,{first},{thursday},4\n"
   for value in texts_of("nNaA -+/.", 4) + ["inf", "null", "None", "NaN0", "0NA", "\t", "ＮＡ"] {
-    text = "{header}{good}Oslo,rain,{monday},{thursday},{value}\n{good}"
+    text = "{header}{good}Oslo,rain,{first},{thursday},{value}\n{good}"
     if missing.has(value) {
       expect values_in(text) == values_in(header + good + good)
     } else {
@@ -106,13 +106,13 @@ test "a value that isn't a number is left out if it's missing, and otherwise ref
 
 test "no number is missing, not even one that's often a marker" (drawn: Int) {
   number = each(drawn, 0, -999, -9999, 9999)
-  expect values_in("{header}Oslo,rain,{monday},{thursday},{number}").map(value => value.amount)
+  expect values_in("{header}Oslo,rain,{first},{thursday},{number}").map(value => value.amount)
     == [Amount.from_int(number)]
 }
 
 test "a row's other cells are checked alike, whether its value is a number or missing" {
-  var cells: List<Text> = ["Oslo", "rain", monday, thursday]
-  cells[each(0..4)] = each("", " ", "NA", "a,b", "2027-01-04", monday, "{monday}/{monday}")
+  var cells: List<Text> = ["Oslo", "rain", first, thursday]
+  cells[each(0..4)] = each("", " ", "NA", "a,b", "2027-01-04", first, "{first}/{first}")
   row = cells.join(",")
   for value in missing {
     expect problem_in("{header}{row},{value}") == problem_in("{header}{row},4")
@@ -149,10 +149,10 @@ fn with_clutter(plain: Str, edit rng: random.Rng) -> Text {
 
 test "a file reads the same whatever its order of columns and its clutter" (seed: u32) {
   var rng = random.new(u64(seed))
-  values = "{header}Oslo,rain,{monday},{thursday},4\nBergen,wind,{monday},{monday},-1.5"
+  values = "{header}Oslo,rain,{first},{thursday},4\nBergen,wind,{first},{first},-1.5"
   expect values_in(with_clutter(values, edit rng)) == values_in(values)
 
-  queries = "place,quantity,valid,as_of\nOslo,rain,{thursday},{monday}"
+  queries = "place,quantity,valid,as_of\nOslo,rain,{thursday},{first}"
   expect read_queries(with_clutter(queries, edit rng)) == read_queries(queries)
 }
 
@@ -160,7 +160,7 @@ const saved_answers = "the header has as_of and status, so it holds saved answer
 
 // Whatever columns `write_answers` comes to have, what it writes mustn't read as forecasts.
 test "no table of answers gives a forecast value" (rows: List<(u8, Int?)>) {
-  issued = parse_moment(monday)
+  issued = parse_moment(first)
   queries = rows.map(((hour, _)) => Query {
     series: Series { place: "Oslo", quantity: "rain" },
     valid: :over(Period { start: issued, end: issued + (Int(hour) + 1) * 1h }),
@@ -198,7 +198,7 @@ test "saved answers are known by their header alone, whatever else it has" (seed
 }
 
 test "a file loads unless its header has both as_of and status, spelled exactly" {
-  row = "Oslo,rain,{monday},{thursday},4\n"
+  row = "Oslo,rain,{first},{thursday},4\n"
   names = each("as_of,note", "note,status", "as_of,as_of", "as_of,Status", " as_of,status")
   expect values_in("{names},{header}as_of,status,{row}") == values_in(header + row)
 }
