@@ -1,8 +1,13 @@
-// The order of loading, and repeats, stated for whole runs of the real `add` and `answer`.
+// The order of loading, and repeats, stated for whole runs of the real `add` and `answer`, in
+// the same way as the rules in no_hindsight.stet.
 part of forecast
 
 // Two lists of the same values give the same answer, however they're ordered or repeated.
-pub fn order_and_repeats_change_nothing(first: [Value], second: [Value], query: Query) -> Bool {
+internal fn order_and_repeats_change_nothing(
+  first: [Value],
+  second: [Value],
+  query: Query,
+) -> Bool {
   proved require have_same_values(first, second)
   claim result
 

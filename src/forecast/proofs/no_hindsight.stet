@@ -1,40 +1,23 @@
 // The library's main rule, stated for whole runs of the real `add` and `answer`.
+//
+// A claim can't call `add`, so each rule is a function that's proved to return true. Nothing calls
+// them. They're `internal` to keep them from the library's users.
 part of forecast
 
 // Loading any values in any order gives the same answer as leaving out those that came too late.
-pub fn later_issues_change_nothing(values: [Value], query: Query) -> Bool {
+internal fn later_issues_change_nothing(values: [Value], query: Query) -> Bool {
   claim result
 
-  var everything = Index.new(), known_then = Index.new()
-  for value in values {
-    invariant agree_until(everything, known_then, query.series, query.as_of)
-
-    everything.add(value)
-    if value.issued <= query.as_of { known_then.add(value) }
-  }
-
+  (everything, known_then) = loaded_both_ways(values, query.series, query.as_of)
   everything.answer(query) == known_then.answer(query)
-}
-
-spec fn agree_until(a: Index, b: Index, series: Series, as_of: Moment) -> Bool {
-  every issued: Moment {
-    if issued <= as_of { identical(a.issue(series, issued), b.issue(series, issued)) }
-  }
 }
 
 // The same goes for which rows an outlook has. Each is a query at the outlook's own moment, so the
 // rule above covers its answer.
-pub fn later_issues_change_no_rows(values: [Value], outlook: OutlookQuery) -> Bool {
+internal fn later_issues_change_no_rows(values: [Value], outlook: OutlookQuery) -> Bool {
   claim result
 
-  var everything = Index.new(), known_then = Index.new()
-  for value in values {
-    invariant agree_until(everything, known_then, outlook.series, outlook.as_of)
-
-    everything.add(value)
-    if value.issued <= outlook.as_of { known_then.add(value) }
-  }
-
+  (everything, known_then) = loaded_both_ways(values, outlook.series, outlook.as_of)
   a = everything.outlook_queries(outlook)
   b = known_then.outlook_queries(outlook)
   proof times_agree(everything, a.map(q => q.valid), known_then, b.map(q => q.valid), outlook)
@@ -42,20 +25,35 @@ pub fn later_issues_change_no_rows(values: [Value], outlook: OutlookQuery) -> Bo
 }
 
 // And for an outlook's sum.
-pub fn later_issues_change_no_sum(values: [Value], outlook: OutlookQuery) -> Bool
+internal fn later_issues_change_no_sum(values: [Value], outlook: OutlookQuery) -> Bool
     fails NoSumOfReadings {
   claim fails == (outlook.kind == :readings)
   claim if succeeds { result }
 
+  (everything, known_then) = loaded_both_ways(values, outlook.series, outlook.as_of)
+  everything.outlook_sum(outlook) == known_then.outlook_sum(outlook)
+}
+
+// Returns an index of all the values, and one of just those that were out by `as_of`. The series
+// only says which one the claim is about.
+fn loaded_both_ways(values: [Value], series: Series, as_of: Moment) -> (Index, Index) {
+  claim agree_until(result.0, result.1, series, as_of)
+
   var everything = Index.new(), known_then = Index.new()
   for value in values {
-    invariant agree_until(everything, known_then, outlook.series, outlook.as_of)
+    invariant agree_until(everything, known_then, series, as_of)
 
     everything.add(value)
-    if value.issued <= outlook.as_of { known_then.add(value) }
+    if value.issued <= as_of { known_then.add(value) }
   }
 
-  everything.outlook_sum(outlook) == known_then.outlook_sum(outlook)
+  (everything, known_then)
+}
+
+spec fn agree_until(a: Index, b: Index, series: Series, as_of: Moment) -> Bool {
+  every issued: Moment {
+    if issued <= as_of { identical(a.issue(series, issued), b.issue(series, issued)) }
+  }
 }
 
 spec fn know_alike(a: Index, b: Index, outlook: OutlookQuery) -> Bool {
