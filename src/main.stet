@@ -27,11 +27,11 @@ data Question {
 data Outlook {
   place: Name,
   quantity: Name,
-  window: Text,     // the period to list, which doesn't include its end
-  as_of: Text,      // ignore everything that was issued after this time
-  kind: Kind,       // whether to list values at instants, or over periods
-  step: Text?,      // give a row for each step from the window's start, such as 30m or 24h
-  sum: List<Bool>,  // end with a line for the whole window's total, from a single issue
+  window: Text,  // the period to list, which doesn't include its end
+  as_of: Text,   // ignore everything that was issued after this time
+  kind: Kind,    // whether to list values at instants, or over periods
+  step: Text?,   // give a row for each step from the window's start, such as 30m or 24h
+  sum: Bool,     // end with a line for the whole window's total, from a single issue
 }
 
 Command is cli.Cli
@@ -62,10 +62,7 @@ fn main() -> u8 {
 
   command = cli.read<Command>("forecasts", reject_repeats: true, prints_help: false) catch e {
     if e.reason is not :help { return cli.report(e) }
-
-    // `cli` says this of any list, even `--sum`, but no option here can be repeated.
-    help = e.help.map(line => "{line}\n").join("").replace(" (can be repeated)", "")
-    return finish(help, exit_code: 0)
+    return finish(e.help.map(line => "{line}\n").join(""), exit_code: 0)
   }
 
   match command {
@@ -122,27 +119,27 @@ fn replay(query_file: cli.File, files: [cli.File]) -> u8 {
 
 // Returns the exit code. The output is that of a replay of the outlook's queries, and its sum's.
 fn outlook(files: [cli.File], options: Outlook) -> u8 {
-  :over(window) = valid_time_option("--window", options.window)
-    else fail bad_option("--window", "expected a period, as START/END")
-  as_of = moment_option("--as-of", options.as_of)
-  step = options.step.map(text => step_option("--every", text))
-  series = Series { place: options.place, quantity: options.quantity }
-  wanted = OutlookQuery(series, window, as_of, options.kind, step) catch e {
-    fail bad_option("--every", "{e}")
-  }
-
-  // `reject_repeats` lets a plain Bool be repeated, so this flag is read as a list and counted.
-  if options.sum.size > 1 {
-    fail BadInput { message: "--sum was given twice (see --help)" }
-  }
-
-  var closing = List<Query>()
-  if not options.sum.is_empty() {
-    closing.push(wanted.sum_query() catch e { fail bad_option("--sum", "{e}") })
-  }
-
+  wanted = options.query()
+  closing = options.closing_queries(wanted)
   index = load(files)
   print_answers(index, index.outlook_queries(wanted) + closing)
+}
+
+// Checks the options that choose the outlook's rows.
+fn Outlook.query(self) -> OutlookQuery {
+  :over(window) = valid_time_option("--window", @window)
+    else fail bad_option("--window", "expected a period, as START/END")
+  as_of = moment_option("--as-of", @as_of)
+  step = @step.map(text => step_option("--every", text))
+  series = Series { place: @place, quantity: @quantity }
+  OutlookQuery(series, window, as_of, @kind, step) catch e { fail bad_option("--every", "{e}") }
+}
+
+// Checks `--sum`, and returns the sum's query if it was given.
+fn Outlook.closing_queries(self, wanted: OutlookQuery) -> List<Query> {
+  if not @sum { return [] }
+  reject_repeated_flag("--sum")
+  [wanted.sum_query() catch e { fail bad_option("--sum", "{e}") }]
 }
 
 fn print_answers(index: Index, queries: [Query]) -> u8 {
@@ -168,6 +165,16 @@ fn valid_time_option(option: Str, text: Str) -> ValidTime {
 
 fn step_option(option: Str, text: Str) -> Spacing {
   parse_step(text) catch e { fail bad_option(option, e.message) }
+}
+
+// `reject_repeats` only covers options that take a value. A value can't be taken for the flag here,
+// since one that starts with a dash has to be joined to its option, and files follow any `--`.
+fn reject_repeated_flag(flag: Str) {
+  words = Env.args()
+  options = words[..words.find_where(word => word == "--") else words.size]
+  if options.count(word => word == flag) > 1 {
+    fail BadInput { message: "{flag} was given twice (see --help)" }
+  }
 }
 
 fn bad_option(option: Str, problem: Str) -> BadInput { BadInput { message: "{option}: {problem}" } }

@@ -1,8 +1,8 @@
 // The closing line that `--sum` adds to an outlook.
-import server/scenarios { write_file }
+import server/scenarios { CommandResult, run_command, write_file }
 import ../main {
-  evening, expect_sum, first, header, hour, hours, morning, noon, refused, run_outlook, second,
-  third, thursday, with_tool,
+  answers_header, evening, expect_sum, first, header, hour, hours, morning, noon, refused,
+  run_outlook, second, third, thursday, tuesday, with_tool,
 }
 
 test "a sum adds up the rows exactly, and leaves out later issues" with scenarios {
@@ -107,6 +107,17 @@ test "a sum of readings, or a repeated one, is refused before any file is read" 
       == refused("--sum was given twice (see --help)")
     expect run_outlook("x", thursday, "--kind totals --sum=true")
       == refused("--sum doesn't take a value (see --help)")
+  })
+}
+
+test "a name or a file that's spelled --sum isn't a repeat of it" with scenarios {
+  with_tool(() => {
+    write_file("--sum", "{header}Oslo,--sum,{second},{thursday},4\n")
+    series = "--place Oslo --quantity=--sum"
+    options = "--window {thursday} --as-of {tuesday} --kind totals --sum"
+    line = "Oslo,--sum,{thursday},{tuesday},found,4,{second}\n"
+    expect run_command("outlook {series} {options} -- --sum")
+      == CommandResult { stdout: answers_header + line + line }
   })
 }
 
