@@ -64,7 +64,6 @@ pub fn Groups.merge(edit self, a: Size, b: Size) {
   claim @is_merge_of(old self, a, b)
 
   while @nodes.size <= max(a, b) {
-    invariant (old self).size() <= @size() <= max((old self).size(), max(a, b) + 1)
     invariant every number: Size { @leader_of(number) == (old self).leader_of(number) }
 
     @add_node()
@@ -90,10 +89,5 @@ fn Groups.add_node(edit self) {
   claim @size() == (old self).size() + 1
   claim every number: Size { @leader_of(number) == (old self).leader_of(number) }
 
-  spec before = @nodes
   @nodes.push(Node { parent: @nodes.size, rank: 0 })
-  prove @nodes[..before.size] == before
-  prove every number: Size { root_of(@nodes, number) == root_of(before, number) } by {
-    roots_stay(before, @nodes, number)
-  }
 }

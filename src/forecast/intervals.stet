@@ -163,14 +163,6 @@ pub fn Intervals.add(edit self, period: Period) {
   }
 
   proof leaders_merge(@neighbors, old @groups, @groups, period.start, period.end)
-  prove every a: Moment {
-    every b: Moment {
-      @neighbors.joins(a, b)
-        == ((a == period.start and b == period.end)
-          or (a == period.end and b == period.start)
-          or (old self).neighbors.joins(a, b))
-    }
-  }
 
   // Moments that no interval leads out of now had none before, and hold both new ends or neither.
   prove every side: List<Moment> {

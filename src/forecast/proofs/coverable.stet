@@ -83,14 +83,9 @@ proof fn Intervals.one_more_step(self, from: Moment, via: Moment, to: Moment) {
   claim any way: Way { @counts_between(way.steps, from, to) }
 
   spec last = [step_between(via, to)]
-  prove @counts_between(last, via, to)
   prove every way: Way {
     if @counts_between(way.steps, from, via) {
       @counts_between(Way { steps: way.steps + last }.steps, from, to)
-    }
-  } by {
-    prove every moment: Moment {
-      count_at(way.steps + last, moment) == count_at(way.steps, moment) + count_at(last, moment)
     }
   }
 }

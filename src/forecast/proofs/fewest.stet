@@ -55,7 +55,6 @@ proof fn Intervals.cover_leaves(self, cover: [Step], period: Period, count: Int)
     [period.start] + @neighbors.all().filter(moment => @is_within(period.start, moment, count))
   prove every moment: Moment { side.has(moment) == @is_within(period.start, moment, count) }
   cover_crosses_as_period(cover, period, side)
-  prove any step in cover { crossings(step.sign, step.period, side) != 0 }
 }
 
 // Until a search has found a route that's there, each count of intervals brings in another moment.
@@ -81,8 +80,5 @@ proof fn Intervals.moments_keep_up(self, period: Period, count: Int) {
         }
       }
     }
-
-    prove @neighbors.all().count(moment => @is_within(period.start, moment, count - 1))
-      < @neighbors.all().count(moment => @is_within(period.start, moment, count))
   }
 }

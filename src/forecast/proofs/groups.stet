@@ -54,19 +54,6 @@ proof fn one_more_follower(before: [Node], after: [Node], lower: Size) {
   }
 }
 
-proof fn roots_stay(before: [Node], after: [Node], number: Size) {
-  require every other: Size {
-    parent_of(after, other) == parent_of(before, other)
-      and rank_of(after, other) == rank_of(before, other)
-  }
-
-  claim root_of(after, number) == root_of(before, number)
-  decreases Size.largest() - rank_of(before, number)
-
-  parent = parent_of(before, number)
-  if rank_of(before, number) < rank_of(before, parent) { roots_stay(before, after, parent) }
-}
-
 proof fn group_moves(before: [Node], after: [Node], lower: Size, upper: Size, number: Size) {
   require is_forest(before), is_forest(after), lower != upper
   require parent_of(before, lower) == lower, parent_of(before, upper) == upper

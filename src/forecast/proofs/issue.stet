@@ -46,8 +46,6 @@ pub proof fn Issue.finds_alike(
         }
       }
     } by {
-      prove steps_of(its_terms) == steps_of(terms)
-
       prove its_terms == terms
       amount.equals_by_value(its_amount, most_places)
     }

@@ -12,13 +12,6 @@ spec fn leader_in(neighbors: Neighbors, groups: Groups, moment: Moment) -> Momen
 proof fn leaders_stay(before: Neighbors, after: Neighbors, groups: Groups, moment: Moment) {
   require after.keeps_numbers_of(before), groups.size() <= before.size()
   claim leader_in(after, groups, moment) == leader_in(before, groups, moment)
-
-  if before.has(moment) {
-    prove after.moment_at(before.number_of(moment)) == moment
-    prove after.number_of(moment) == before.number_of(moment)
-  } else if after.has(moment) {
-    prove after.number_of(moment) >= before.size()
-  }
 }
 
 // No two moments share a number, so merging their numbers' groups merges theirs and no others.

@@ -52,6 +52,7 @@ proof fn Intervals.way_through_belongs(self, origin: Moment, n: Int, moment: Mom
   prove every back: Moment {
     if @neighbors.joins(back, moment) and back != next { not @neighbors.is_hidden(moment) }
   } by {
+    // So it has two neighbors.
     @neighbors.only_dead_ends_hide(moment, back, next)
   }
 }
@@ -87,14 +88,6 @@ proof fn Intervals.next_level(self, origin: Moment, n: Int, moment: Moment) {
       and not @belongs(origin, n, moment)
       and not @belongs(origin, n - 1, moment)
       and any here: Moment { @belongs(origin, n, here) and @neighbors.joins(here, moment) })
-
-  if @belongs(origin, n + 1, moment) {
-    prove every here: Moment {
-      if @is_within(origin, here, n) and @neighbors.joins(here, moment) {
-        @belongs(origin, n, here)
-      }
-    }
-  }
 }
 
 // If there's no shorter route, one that's an interval longer joins the two outermost levels.
@@ -196,13 +189,7 @@ pub proof fn times_alone_choose(
   require a.is_chosen(in_a, period), b.is_chosen(in_b, period)
   claim in_a == in_b
 
-  prove join_alike(a, b) by {
-    prove every from: Moment {
-      every to: Moment {
-        if from < to { a.neighbors.joins(from, to) == b.neighbors.joins(from, to) }
-      }
-    }
-  }
+  prove join_alike(a, b)
 
   prove every first: List<Moment> {
     every second: List<Moment> {
